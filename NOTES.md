@@ -1,0 +1,18 @@
+# Notes
+
+## Open questions about the spec
+SPEC.md gives no file formats, so README.md defines them. These choices are also the owner's to confirm.
+
+- **How long can a write take?** A fragment written just *before* the dump began may belong to an upload that reached the catalog after the dump had passed it. The spec would allow calling it abandoned. We hold it back for a grace period, one hour unless told otherwise. A service with slower uploads has to raise that.
+- **Is a stale generation safe to remove while the current one can't be rebuilt?** We say no, since it may be all that's left of the object.
+- **Which fragments are "on" a silent node?** Those that the catalog puts there. A copy that neither the catalog nor a listing mentions can't be known.
+- **Does a copy that was placed after its node was listed count toward rebuilding?** We say yes, because the catalog's word is the later one. Otherwise every new object would head the queue. It never counts toward removing anything.
+- **An object that's deleted or moved after the dump** looks the same as one that lost fragments. Whoever repairs it has to ask the live catalog first.
+
+## Rules that must always hold
+1. A fragment written after the catalog dump began is never called abandoned.
+2. Nothing that an object may still need is called abandoned: no fragment of its current generation, and none at all while that generation can't be rebuilt.
+3. Duplicate copies of one fragment count once toward rebuilding, and different generations never count together.
+4. Fragments on a silent node are reported as unknown and never as lost.
+5. The queue never says that an object would survive more rack failures than it would, and the object that survives fewest comes first.
+6. A damaged or unfinished catalog dump never produces a report, and a report is never left half written.

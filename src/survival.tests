@@ -1,0 +1,57 @@
+import random
+
+const rack_count = 7
+
+// Tries every set of racks, as the bits of a number.
+fn slow_survival(fragments: [Racks], needed: Int) -> Int {
+  var fewest_fatal = rack_count
+  for failed in 0..(1 << rack_count) {
+    left = fragments.count(racks => racks.any(rack => ((failed >> rack) & 1) == 0))
+    if left < needed {
+      fewest_fatal = min(fewest_fatal, Int(u8(failed).count_ones()))
+    }
+  }
+
+  fewest_fatal - 1
+}
+
+test "without duplicates, the fullest racks fail first" {
+  expect survival([[0], [1], [2], [3]], 2) == Survival { failures: 2 }
+  expect survival([[0], [0], [1], [2]], 2) == Survival { failures: 1 }
+  expect survival([[0], [0], [0], [1]], 2) == Survival { failures: 0 }
+}
+
+test "copies of one fragment count once" {
+  expect survival([[0, 1, 2], [], []], 2) == Survival { failures: -1 }
+  expect survival([[0, 0], [1, 1]], 2) == Survival { failures: 0 }
+}
+
+test "a copy in another rack protects its fragment" {
+  expect survival([[0, 1], [2, 3]], 2) == Survival { failures: 1 }
+}
+
+test "the worst failures needn't include the fullest rack" {
+  // Rack 0 has three fragments, but each has a second copy. Racks 4 and 5 destroy two.
+  expect survival([[0, 1], [0, 2], [0, 3], [4, 5], [4, 5]], 4) == Survival { failures: 1 }
+}
+
+test "a wide object with two copies of everything is still exact" {
+  fragments = List<Racks>.filled_by(80, index => [2 * index, 2 * index + 1])
+  expect survival(fragments, 29) == Survival { failures: 103 }
+}
+
+test "matches trying every set of racks, and errs low when it gives up" (seed: u64) {
+  var rng = random.new(seed)
+  for _ in 0..5 {
+    fragments = List<Racks>.filled_by(1 + rng.below(10), _ => {
+      Racks.filled_by(rng.below(4), _ => rng.below(rack_count))
+    })
+
+    needed = 1 + rng.below(fragments.size)
+    expected = slow_survival(fragments, needed)
+    expect survival(fragments, needed) == Survival { failures: expected }
+
+    hurried = survival(fragments, needed, budget: rng.below(60))
+    expect hurried.failures == expected or (not hurried.is_exact and hurried.failures < expected)
+  }
+}

@@ -19,7 +19,7 @@ pub fn may_be_overwritten(entry: Entry, sightings: [Sighting], timing: Timing) -
   sightings.any(sighting => sighting.generation > entry.generation and timing.is_recent(sighting))
 }
 
-spec fn was_seen(entry: Entry, sightings: [Sighting], index: Int, node: Int) -> Bool {
+pub spec fn was_seen(entry: Entry, sightings: [Sighting], index: Int, node: Int) -> Bool {
   any sighting in sightings {
     sighting.generation == entry.generation and sighting.index == index and sighting.node == node
   }

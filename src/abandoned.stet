@@ -1,0 +1,105 @@
+// Which copies are safe to remove.
+import ./cluster { Entry, Object, Sighting, Timing }
+import ./health
+
+pub type Reason =
+  | uncataloged  // The catalog has no such object.
+  | superseded   // The catalog has a later generation.
+  | uncommitted  // The catalog has an earlier generation, so this one's write never finished.
+
+pub fn reason(entry: Entry?, sighting: Sighting) -> Reason {
+  current = entry else return :uncataloged
+  if sighting.generation < current.generation { :superseded } else { :uncommitted }
+}
+
+spec fn was_listed(entry: Entry, sightings: [Sighting], index: Int) -> Bool {
+  any sighting in sightings {
+    sighting.generation == entry.generation and sighting.index == index
+  }
+}
+
+// Enough different fragments of the entry's own generation were listed to rebuild it.
+spec fn was_seen_whole(entry: Entry, sightings: [Sighting]) -> Bool {
+  range_list(0, entry.fragments.size).count(index => was_listed(entry, sightings, index))
+    >= entry.needed
+}
+
+// Only what was listed counts here. A copy that's presumed to exist can't justify a removal.
+fn can_rebuild(entry: Entry, sightings: [Sighting]) -> Bool {
+  claim result == was_seen_whole(entry, sightings)
+
+  var count = 0
+  for index, nodes in health.holders(entry, sightings) {
+    invariant count == range_list(0, index).count(each => was_listed(entry, sightings, each))
+
+    prove nodes.is_empty() or was_listed(entry, sightings, index) by {
+      prove nodes.is_empty() or nodes.has(nodes[0])
+    }
+
+    prove not nodes.is_empty() or not was_listed(entry, sightings, index) by {
+      prove every sighting in sightings {
+        nodes.has(sighting.node) == health.was_seen(entry, sightings, index, sighting.node)
+      }
+    }
+
+    if not nodes.is_empty() { count += 1 }
+  }
+
+  count >= entry.needed
+}
+
+// One recent copy holds back its whole generation, whose upload may still be going on.
+spec fn is_settled(generation: u64, sightings: [Sighting], timing: Timing) -> Bool {
+  every sighting in sightings {
+    if sighting.generation == generation {
+      sighting.written < timing.dump_began - timing.grace - timing.skew
+    }
+  }
+}
+
+// Returns the generations that have a recent copy.
+fn unsettled_generations(sightings: [Sighting], timing: Timing) -> Set<u64> {
+  claim every generation: u64 {
+    result.has(generation) != is_settled(generation, sightings, timing)
+  }
+
+  var generations = Set<u64>()
+  for at, sighting in sightings {
+    invariant every generation: u64 {
+      generations.has(generation) != is_settled(generation, sightings[..at], timing)
+    }
+
+    if timing.is_recent(sighting) { generations.add(sighting.generation) }
+  }
+
+  generations
+}
+
+pub fn abandoned_copies(object: Object, timing: Timing) -> List<Sighting> {
+  // A fragment written after the catalog dump began is never called abandoned.
+  claim every sighting in result { sighting.written < timing.dump_began }
+
+  // Nor is one of the current generation, or any other unless the current one can be rebuilt.
+  claim every sighting in result {
+    if object.entry is some(entry) {
+      sighting.generation != entry.generation and was_seen_whole(entry, object.sightings)
+    }
+  }
+
+  // Every other copy is, once its generation has settled.
+  claim every sighting: Sighting {
+    result.has(sighting)
+      == (object.sightings.has(sighting)
+        and is_settled(sighting.generation, object.sightings, timing)
+        and if object.entry is some(entry) {
+          sighting.generation != entry.generation and was_seen_whole(entry, object.sightings)
+        })
+  }
+
+  unused = object.sightings.filter(sighting => sighting.generation != object.entry?.generation)
+  if unused.is_empty() { return [] }
+  if object.entry is some(entry) and not can_rebuild(entry, object.sightings) { return [] }
+
+  unsettled = unsettled_generations(object.sightings, timing)
+  unused.filter(sighting => not unsettled.has(sighting.generation))
+}

@@ -1,0 +1,75 @@
+// Whether an object needs repair, and how urgently.
+import ./cluster { Entry, Node, NodeId, Sighting, Timing }
+import ./health { Fragment }
+import ./survival { Racks, Survival, survival }
+
+// An object's place in the queue. The fields are compared in order, and the lowest comes first.
+pub data Rank {
+  survives: Int,  // The rack failures that it would survive if no unknown copy exists.
+  at_best: Int,   // The same, if they all exist.
+  spare: Int,     // The available fragments beyond those that are needed.
+}
+
+pub Rank is Ordered
+
+pub data Assessment {
+  fragments: List<Fragment>,
+  rank: Rank,
+  is_exact: Bool,
+  may_be_overwritten: Bool,
+}
+
+// The fragment was listed, or the catalog placed it too late for that.
+spec fn is_available(fragment: Fragment) -> Bool {
+  not fragment.seen.is_empty() or not fragment.too_new.is_empty()
+}
+
+fn racks_of(ids: [NodeId], nodes: [Node]) -> Racks { ids.map(id => nodes[id].rack) }
+
+pub fn assess(entry: Entry, sightings: [Sighting], nodes: [Node], timing: Timing) -> Assessment {
+  claim result.fragments == health.judge_fragments(entry, sightings, nodes, timing)
+
+  // An object is said to be rebuildable just when enough different fragments are available.
+  claim result.rank.spare
+    == result.fragments.count(fragment => is_available(fragment)) - entry.needed
+  claim (result.rank.survives >= 0) == (result.rank.spare >= 0)
+
+  // It's only said to be beyond repair if too many are lost. Unknown ones don't count as lost.
+  claim (result.rank.at_best >= 0)
+    == (result.fragments.count(fragment => not fragment.is_lost()) >= entry.needed)
+
+  fragments = health.judge_fragments(entry, sightings, nodes, timing)
+  available = fragments.map(fragment => racks_of(fragment.seen + fragment.too_new, nodes))
+  worst = survival(available, entry.needed)
+  best = if fragments.all(fragment => fragment.unknown.is_empty()) {
+    worst
+  } else {
+    possible = fragments.map(fragment => {
+      racks_of(fragment.seen + fragment.too_new + fragment.unknown, nodes)
+    })
+
+    survival(possible, entry.needed)
+  }
+
+  Assessment {
+    fragments,
+    rank: Rank {
+      survives: worst.failures,
+      at_best: max(best.failures, worst.failures),  // A search that gives up may answer too low.
+      spare: available.count(racks => not racks.is_empty()) - entry.needed,
+    },
+    is_exact: worst.is_exact and best.is_exact,
+    may_be_overwritten: health.may_be_overwritten(entry, sightings, timing),
+  }
+}
+
+// An object that has all of its copies is still endangered if they're crowded into too few racks
+// to survive `target` failures.
+pub fn Assessment.needs_repair(self, target: Size) -> Bool {
+  // An object that can't be rebuilt, or that has lost a fragment, is always queued.
+  claim if @rank.survives < 0 or @fragments.any(fragment => fragment.is_lost()) { result }
+
+  @rank.survives < target or @fragments.any(fragment => {
+    fragment.is_lost() or not fragment.unknown.is_empty() or not fragment.missing.is_empty()
+  })
+}

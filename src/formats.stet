@@ -1,0 +1,122 @@
+// The lines of the input files, whose fields are separated by tabs. README.md describes them.
+import time
+import ./cluster { Entry, Home, Node, NodeId, Sighting }
+
+pub data Malformed { message: Text }
+
+fn malformed(message: Str) -> Malformed { Malformed { message } }
+
+pub fn quoted(field: [u8]) -> Text { "\"{field.utf8_lossy()}\"" }
+
+// The nodes of the cluster, and the numbers that stand for their names and their racks' names.
+pub type Roster {
+  pub nodes: List<Node> = [],
+  node_ids: Map<List<u8>, NodeId> = Map(),
+  rack_ids: Map<List<u8>, Size> = Map(),
+}
+
+pub fn Roster.new() -> Roster { Roster {} }
+
+pub fn Roster.find(self, name: [u8]) -> NodeId? { @node_ids.get(name) }
+
+// A node's name is part of a file name, and of lists that commas and @ divide.
+const name_bytes = ascii_set_where(c => {
+  c is 'a'..='z' | 'A'..='Z' | '0'..='9' | '.' | '_' | ':' | '-'
+})
+
+// Adds a line of the nodes file.
+pub fn Roster.add(edit self, line: [u8]) {
+  [name, rack] =
+    line.split('\t').list() else fail malformed("expected NODE and RACK, with a tab between")
+  if name.is_empty() or name == "-" or not name.all(byte => name_bytes.has(byte)) {
+    fail malformed("{quoted(name)} isn't a node's name, which has letters, digits and . _ : -")
+  }
+
+  // A stray space would make one rack look like two, and its objects look safer than they are.
+  if rack.is_empty() or rack.trim() != rack {
+    fail malformed("the rack {quoted(rack)} is blank, or has a space at one end")
+  }
+
+  if @node_ids.has(name) { fail malformed("the node {quoted(name)} appears twice") }
+
+  rack_count = @rack_ids.size
+  @node_ids[name] = @nodes.size
+  @nodes.push(Node { name: name.utf8_lossy(), rack: @rack_ids.get_or_insert(rack, rack_count) })
+}
+
+fn parse_time(field: [u8]) -> Moment {
+  time.parse(field) else fail malformed("{quoted(field)} isn't a time like 2027-01-07T09:30:00Z")
+}
+
+fn parse_number(field: [u8], what: Str) -> u64 {
+  field.to_u64() else fail malformed("{quoted(field)} isn't a valid {what}")
+}
+
+// Returns when the dump began.
+pub fn parse_catalog_header(line: [u8]) -> Moment {
+  ["catalog", began] = line.split('\t').list()
+    else fail malformed("expected \"catalog\" and the time when the dump began, with a tab between")
+
+  parse_time(began)
+}
+
+// Returns when the listing began.
+pub fn parse_listing_header(line: [u8], node: Str) -> Moment {
+  ["listing", name, began] = line.split('\t').list()
+    else fail malformed("expected \"listing\", NODE and the time when it began, with tabs between")
+
+  if name != node.bytes {
+    fail malformed("this is a listing of {quoted(name)}, and not of {node}")
+  }
+
+  parse_time(began)
+}
+
+// Returns the count on a file's last line, or none for any other line. The line of an object
+// that's named "end" has more fields.
+pub fn parse_end(line: [u8]) -> u64? { (try line.strip_prefix("end\t")).to_u64() }
+
+// Returns the name at the start of a catalog's line or a listing's.
+pub fn object_name(line: [u8]) -> [u8] { line.cut('\t').0 }
+
+pub fn parse_entry(line: [u8], roster: Roster) -> Entry {
+  fields = line.split('\t').list()
+  if fields.size < 5 or fields[0].is_empty() {
+    fail malformed("expected OBJECT, GENERATION, NEEDED, WRITTEN and fragments, with tabs between")
+  }
+
+  generation = parse_number(fields[1], "generation")
+  needed = parse_number(fields[2], "number of fragments")
+  written = parse_time(fields[3])
+  fragments = fields[4..].map(field => parse_homes(field, written, roster))
+  if not 1 <= needed <= fragments.size {
+    fail malformed("NEEDED is {needed}, but has to be from 1 to {fragments.size}")
+  }
+
+  Entry { generation, needed: Int(needed), fragments }
+}
+
+// Reads a field such as "n1", "n1,n7@2027-01-07T09:30:00Z" or "-".
+fn parse_homes(field: [u8], written: Moment, roster: Roster) -> List<Home> {
+  if field == "-" { return [] }
+
+  field.split(',').map(home => {
+    (name, placed) = home.cut('@')
+    node = roster.find(name) else fail malformed("the node {quoted(name)} isn't in the nodes file")
+    Home { node, placed: if placed is some(text) { parse_time(text) } else { written } }
+  })
+}
+
+pub fn parse_sighting(line: [u8], node: NodeId) -> Sighting {
+  fields = line.split('\t').list()
+  if fields.size != 4 or fields[0].is_empty() {
+    fail malformed("expected OBJECT, GENERATION, INDEX and WRITTEN, with tabs between")
+  }
+
+  Sighting {
+    node,
+    generation: parse_number(fields[1], "generation"),
+    index: parse_number(fields[2], "index"),
+    written: parse_time(fields[3]),
+  }
+}

@@ -1,0 +1,70 @@
+import ./samples { minute, sighted }
+
+const start = "1970-01-01T00:00:00Z"
+
+fn sample_roster() -> Roster {
+  var roster = Roster.new()
+  for line in ["a\track 1", "b\track 2", "c\track 1"] { roster.add(line) }
+  roster
+}
+
+test "nodes in one rack get the same number for it" {
+  expect sample_roster().nodes.map(node => node.rack) == [0, 1, 0]
+  expect sample_roster().find("c") == 2 and sample_roster().find("d") is none
+}
+
+test "a bad line of the nodes file is refused" {
+  var roster = sample_roster()
+  line = each("d", "d r", "d\t", "\tr", "d\tr\tx", "a\tr", "-\tr", "../d\tr", "d,e\tr", "d\tr ")
+  expect roster.add(line) fails Malformed { .. }
+}
+
+test "a header says when its file began, in any time zone" {
+  expect parse_catalog_header("catalog\t1970-01-01T02:00:00+01:00") == minute(60)
+  expect parse_listing_header("listing\ta\t{start}", "a") == minute(0)
+  expect parse_listing_header("listing\tb\t{start}", "a") fails Malformed { .. }
+  expect parse_catalog_header("listing\ta\t{start}") fails Malformed { .. }
+  expect parse_catalog_header("catalog\t1970-01-01T02:00:00") fails Malformed { .. }
+}
+
+test "an object can be named end" {
+  expect parse_end("end\t3") == 3
+  expect parse_end("end\t3\t0\t{start}") is none
+}
+
+test "a fragment has no home, one or several, each with its own time" {
+  entry = parse_entry("x y\t7\t2\t{start}\ta\t-\tb,c@1970-01-01T00:05:00Z", sample_roster())
+  expect entry.generation == 7 and entry.needed == 2
+  expect entry.fragments == [
+    [Home { node: 0, placed: minute(0) }],
+    [],
+    [Home { node: 1, placed: minute(0) }, Home { node: 2, placed: minute(5) }],
+  ]
+}
+
+test "a bad line of the catalog is refused" {
+  line = each(
+    "",
+    "x\t1\t1\t{start}",
+    "\t1\t1\t{start}\ta",
+    "x\t-1\t1\t{start}\ta",
+    "x\t1\t0\t{start}\ta",
+    "x\t1\t2\t{start}\ta",
+    "x\t1\t18446744073709551615\t{start}\ta",
+    "x\t1\t1\tnoon\ta",
+    "x\t1\t1\t{start}\td",
+    "x\t1\t1\t{start}\ta\t",
+    "x\t1\t1\t{start}\ta,",
+    "x\t1\t1\t{start}\ta@",
+  )
+
+  expect parse_entry(line, sample_roster()) fails Malformed { .. }
+}
+
+test "a line of a listing has exactly four fields" {
+  expect parse_sighting("x y\t2\t5\t{start}", 3) == sighted(3, 5)
+  expect object_name("x y\t2\t5\t{start}") == "x y"
+
+  line = each("x\t2\t5", "x\t2\t5\t{start}\t", "\t2\t5\t{start}", "x\t2\t-1\t{start}")
+  expect parse_sighting(line, 3) fails Malformed { .. }
+}

@@ -1,11 +1,89 @@
+// reconcile --catalog FILE --nodes FILE --listings FOLDER --out FOLDER
 import cli
+import file_changes
+import io
+import system
+import ./abandoned
+import ./cluster { Margin, Timing }
+import ./merge { Merge }
+import ./records { BadInput }
+import ./repair_queue { RepairQueue }
+import ./repairs
+import ./report
 
-// Reconciles a storage catalog with its nodes' disk listings.
-data Options {}
+// Reconciles a storage catalog with its nodes' disk listings. Writes a repair queue, repairs.tsv,
+// and a list of fragments that are safe to remove, abandoned.tsv. It removes nothing itself.
+data Options {
+  catalog: cli.File,   // the catalog dump
+  nodes: cli.File,     // each node and its rack
+  listings: cli.File,  // the folder that has NODE.list for each node that answered
+  out: cli.File,       // the folder to write in
+  grace: Margin = 1h,  // the longest from writing a fragment until the catalog has it
+  skew: Margin = 1m,   // the most by which a node's clock and the catalog's differ
+  target: Size = 1,    // also queue whole objects that can't survive N rack failures
+}
 
-Options is cli.Cli
+Options is cli.Cli { listings as "--listings FOLDER", out as "--out FOLDER" }
+
+type OutputIsInput {}
+
+fn run(options: Options) {
+  out = options.out.path()
+  repairs_path: Path = "{out}/repairs.tsv"
+  abandoned_path: Path = "{out}/abandoned.tsv"
+  for input in [options.catalog.path(), options.nodes.path()] {
+    if io.is_same_file(input, repairs_path) or io.is_same_file(input, abandoned_path) {
+      fail OutputIsInput {}
+    }
+  }
+
+  var merge = Merge.open(options.catalog.path(), options.nodes.path(), options.listings.path())
+  timing = Timing { dump_began: merge.dump_began, grace: options.grace, skew: options.skew }
+
+  // The lock keeps two runs from leaving one file each.
+  io.make_folders(out)
+  _lock = io.lock("{out}/")
+  _ = file_changes.remove_temps(out)
+
+  // Neither file is replaced until all of the input has been read, and found to be in order.
+  var queue = RepairQueue(out)
+  io.save_with(abandoned_path, write => {
+    write(report.abandoned_header)
+    while merge.next() is some(object) {
+      for sighting in abandoned.abandoned_copies(object, timing) {
+        write(report.abandoned_line(object, sighting, merge.nodes()))
+      }
+
+      entry = object.entry else continue
+      assessment = repairs.assess(entry, object.sightings, merge.nodes(), timing)
+      if assessment.needs_repair(options.target) {
+        queue.add(
+          assessment.rank,
+          report.repair_line(object.name, entry, assessment, merge.nodes()),
+        )
+      }
+    }
+
+    save_queue(queue, repairs_path)
+  })
+}
+
+fn save_queue(queue: RepairQueue, path: Path) {
+  io.save_with(path, write => {
+    write(report.repairs_header)
+    queue.write_to(write)
+  })
+}
 
 fn main() -> u8 {
-  _ = cli.read<Options>("reconcile") catch e { return cli.report(e) }
+  options = cli.read<Options>("reconcile") catch e { return cli.report(e) }
+  run(options) catch e {
+    return match e {
+      BadInput(bad) => io.report(1, "reconcile: {system.unquoted_line(bad.message)}")
+      OutputIsInput(_) => cli.report(cli.invalid("reconcile", "--out would overwrite an input"))
+      io.Error(error) => io.report(3, "reconcile: {error}")
+    }
+  }
+
   0
 }

@@ -1,0 +1,114 @@
+// These tests run the real main on a simulated machine, which starts with the files in example/.
+import server/scenarios { CommandResult, read_file, run_command, write_file }
+
+const catalog: [u8] = embed "../example/catalog.tsv"
+const nodes: [u8] = embed "../example/nodes.tsv"
+const a1: [u8] = embed "../example/listings/a1.list"
+const a2: [u8] = embed "../example/listings/a2.list"
+const b1: [u8] = embed "../example/listings/b1.list"
+const c1: [u8] = embed "../example/listings/c1.list"
+
+const command = "--catalog catalog --nodes nodes --listings in --out out"
+
+fn with_example(scene: fn()) {
+  scenarios.run(
+    main,
+    autostart: false,
+    files: [
+      ("catalog", catalog),
+      ("nodes", nodes),
+      ("in/a1.list", a1),
+      ("in/a2.list", a2),
+      ("in/b1.list", b1),
+      ("in/c1.list", c1),
+    ],
+    scene,
+  )
+}
+
+// Returns an output file's lines after the header, with spaces for tabs.
+fn rows(name: Str) -> List<Text> {
+  text = read_file("out/{name}.tsv") else panic("{name}.tsv wasn't written")
+  text.lines()[1..].map(line => line.replace("\t", " "))
+}
+
+fn edit_file(path: Str, from: Str, to: Str) {
+  text = read_file(path) else panic("{path} isn't in the example")
+  expect text.contains(from)
+  write_file(path, text.replace(from, to))
+}
+
+test "the example" with scenarios {
+  with_example(() => {
+    expect run_command(command).exit_code == 0
+    expect rows("repairs") == [
+      "-1 -1 -1 thesis.pdf 3 1,2 - 1@b1,2@c1 - -",
+      "0 0 1 crowded.zip 1 - - - - -",
+      "0 1 0 cat.jpg 1 - 2@d1 - - -",
+    ]
+    expect rows("abandoned") == [
+      "a1 budget.xls 1 0 2027-01-02T08:00:00.000Z superseded",
+      "a2 deleted.tmp 1 0 2027-01-02T08:00:00.000Z uncataloged",
+    ]
+  })
+}
+
+test "the options" with scenarios {
+  with_example(() => {
+    expect run_command("{command} --target 2").exit_code == 0
+    expect rows("repairs").last() == "1 1 1 fresh.log 1 - - - 0@a2 -"
+
+    expect run_command("{command} --grace 200h").exit_code == 0
+    expect rows("abandoned").is_empty()
+
+    expect run_command("{command} --grace 0s --skew 0s").exit_code == 0
+    expect rows("abandoned").size == 2
+
+    expect run_command("{command} --grace=-1h").exit_code == 2
+    expect run_command("{command} --skew=-1s").exit_code == 2
+    expect run_command("{command} --target=-1").exit_code == 2
+  })
+}
+
+test "bad input at the very end leaves the last report as it was" with scenarios {
+  with_example(() => {
+    expect run_command("{command} --target 2 --grace 200h").exit_code == 0
+    before = (rows("repairs"), rows("abandoned"))
+
+    edit_file("catalog", "end\t5\n", "")
+    expect run_command(command) == CommandResult {
+      exit_code: 1,
+      stderr: "reconcile: catalog:6: the dump is unfinished: it has to close with an end line and a newline\n",
+    }
+
+    expect (rows("repairs"), rows("abandoned")) == before
+  })
+}
+
+test "a listing that's out of order gives no report" with scenarios {
+  with_example(() => {
+    edit_file("in/b1.list", "upload.mp4", "Upload.mp4")
+    expect run_command(command) == CommandResult {
+      exit_code: 1,
+      stderr: "reconcile: in/b1.list:7: \"Upload.mp4\" should be sorted before \"thesis.pdf\"\n",
+    }
+
+    expect read_file("out/repairs.tsv") is none and read_file("out/abandoned.tsv") is none
+  })
+}
+
+test "a mistyped folder isn't taken for a silent cluster" with scenarios {
+  with_example(() => {
+    expect run_command("--catalog catalog --nodes nodes --listings inn --out out")
+      == CommandResult { exit_code: 3, stderr: "reconcile: \"inn\": no such file or folder\n" }
+  })
+}
+
+test "an input is never overwritten" with scenarios {
+  with_example(() => {
+    write_file("out/repairs.tsv", catalog)
+    result = run_command("--catalog out/repairs.tsv --nodes nodes --listings in --out out")
+    expect result.exit_code == 2 and result.stderr.contains("would overwrite an input")
+    expect read_file("out/repairs.tsv") == catalog.utf8()
+  })
+}

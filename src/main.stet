@@ -3,12 +3,11 @@ import cli
 import file_changes
 import io
 import system
-import ./abandoned
 import ./cluster { Margin, Timing }
 import ./merge { Merge }
+import ./reconcile { reconcile }
 import ./records { BadInput }
 import ./repair_queue { RepairQueue }
-import ./repairs
 import ./report
 
 // Reconciles a storage catalog with its nodes' disk listings. Writes a repair queue, repairs.tsv,
@@ -46,26 +45,15 @@ fn run(options: Options) {
   _ = file_changes.remove_temps(out)
 
   // Neither file is replaced until all of the input has been read, and found to be in order.
-  var queue = RepairQueue(out)
+  var queue = RepairQueue(out), totals = ""
   io.save_with(abandoned_path, write => {
     write(report.abandoned_header)
-    while merge.next() is some(object) {
-      for sighting in abandoned.abandoned_copies(object, timing) {
-        write(report.abandoned_line(object, sighting, merge.nodes()))
-      }
-
-      entry = object.entry else continue
-      assessment = repairs.assess(entry, object.sightings, merge.nodes(), timing)
-      if assessment.needs_repair(options.target) {
-        queue.add(
-          assessment.rank,
-          report.repair_line(object.name, entry, assessment, merge.nodes()),
-        )
-      }
-    }
-
+    summary = reconcile(edit merge, timing, options.target, edit queue, write)
     save_queue(queue, repairs_path)
+    totals = summary.text(merge.nodes(), merge.answers)
   })
+
+  io.with_stdout(write => write(totals))
 }
 
 fn save_queue(queue: RepairQueue, path: Path) {

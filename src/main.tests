@@ -53,6 +53,35 @@ test "the example" with scenarios {
   })
 }
 
+test "the summary of the example" with scenarios {
+  with_example(() => {
+    summary = """
+      dump began: 2027-01-07T09:00:00.000Z
+      oldest listing began: 2027-01-07T08:30:00.000Z
+      nodes fully listed: 4 of 5
+        silent: d1
+      objects queued: 3 of 5
+        beyond repair: 1
+        rebuildable only if unknown copies exist: 0
+      fragments lost: 2
+      copies unknown: 1
+      copies too new for their listing: 1
+      copies abandoned: 2
+      copies unused, but not safe to remove: 2
+      """
+    expect run_command(command) == CommandResult { stdout: summary + "\n" }
+  })
+}
+
+test "what a listing didn't get to is unknown, and not lost" with scenarios {
+  with_example(() => {
+    edit_file("in/c1.list", "end\t2\n", "")
+    summary = run_command(command).stdout
+    expect summary.contains("stopped early: c1\n") and summary.contains("copies exist: 1\n")
+    expect rows("repairs")[0] == "-1 0 -1 thesis.pdf 3 1 2@c1 1@b1 - -"
+  })
+}
+
 test "the options" with scenarios {
   with_example(() => {
     expect run_command("{command} --target 2").exit_code == 0

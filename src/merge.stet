@@ -6,11 +6,7 @@ import ./records { BadInput, RecordFile, bad_line }
 
 const listing_suffix = ".list"
 
-pub type Answer =
-  | complete
-  | silent
-  // The listing stopped during this object, and says nothing of later ones.
-  | stopped_at(List<u8>)
+pub type Answer = complete | silent | stopped_early
 
 // A listing that has a record waiting to be merged.
 unique type Cursor { node: NodeId, file: RecordFile }
@@ -155,7 +151,7 @@ fn Merge.take_sighting(edit self) -> Sighting {
   if position == :cut_short {
     // The node may have more of this object too, so it's silent from here on.
     @roster.nodes[cursor.node].listed = none
-    @answers[cursor.node] = :stopped_at(cursor.file.name)
+    @answers[cursor.node] = :stopped_early
   }
 
   if position == :at_record {

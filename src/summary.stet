@@ -1,0 +1,75 @@
+// The totals that are printed when a run ends.
+import time
+import ./cluster { Node, Object }
+import ./merge { Answer }
+import ./repairs { Assessment }
+
+pub type Summary {
+  dump_began: Moment,
+  oldest_listing: Moment?,
+  objects: Size = 0,
+  queued: Size = 0,
+  beyond_repair: Size = 0,
+  unconfirmed: Size = 0,
+  lost: Size = 0,
+  unknown: Size = 0,
+  too_new: Size = 0,
+  abandoned: Size = 0,
+  held_back: Size = 0,
+}
+
+pub fn Summary.new(dump_began: Moment, nodes: [Node]) -> Summary {
+  Summary { dump_began, oldest_listing: nodes.filter_map(node => node.listed).min() }
+}
+
+pub fn Summary.add_assessment(edit self, assessment: Assessment, is_queued: Bool) {
+  @objects += 1
+  if is_queued { @queued += 1 }
+  if assessment.rank.at_best < 0 {
+    @beyond_repair += 1
+  } else if assessment.rank.survives < 0 {
+    @unconfirmed += 1
+  }
+
+  for fragment in assessment.fragments {
+    if fragment.is_lost() { @lost += 1 }
+    @unknown += fragment.unknown.size
+    @too_new += fragment.too_new.size
+  }
+}
+
+pub fn Summary.add_abandoned(edit self, object: Object, abandoned: Size) {
+  unused = object.sightings.count(sighting => {
+    entry = object.entry else return true
+    sighting.generation != entry.generation or sighting.index >= entry.fragments.size
+  })
+
+  @abandoned += abandoned
+  @held_back += unused - abandoned
+}
+
+pub fn Summary.text(self, nodes: [Node], answers: [Answer]) -> Text {
+  var lines: List<Text> = ["dump began: {time.format(@dump_began)}"]
+  if @oldest_listing is some(began) { lines.push("oldest listing began: {time.format(began)}") }
+  lines.push("nodes fully listed: {answers.count(answer => answer is :complete)} of {nodes.size}")
+  for node, answer in answers {
+    match answer {
+      :complete => {}
+      :silent => lines.push("  silent: {nodes[node].name}")
+      :stopped_early => lines.push("  stopped early: {nodes[node].name}")
+    }
+  }
+
+  lines.append([
+    "objects queued: {@queued} of {@objects}",
+    "  beyond repair: {@beyond_repair}",
+    "  rebuildable only if unknown copies exist: {@unconfirmed}",
+    "fragments lost: {@lost}",
+    "copies unknown: {@unknown}",
+    "copies too new for their listing: {@too_new}",
+    "copies abandoned: {@abandoned}",
+    "copies unused, but not safe to remove: {@held_back}",
+  ])
+
+  lines.join("\n") + "\n"
+}

@@ -1,5 +1,6 @@
 // These tests run the real main on a simulated machine, which starts with the files in example/.
 import server/scenarios { CommandResult, read_file, run_command, write_file }
+import ./model { model_options, random_world }
 
 const catalog: [u8] = embed "../example/catalog.tsv"
 const nodes: [u8] = embed "../example/nodes.tsv"
@@ -139,5 +140,15 @@ test "an input is never overwritten" with scenarios {
     result = run_command("--catalog out/repairs.tsv --nodes nodes --listings in --out out")
     expect result.exit_code == 2 and result.stderr.contains("would overwrite an input")
     expect read_file("out/repairs.tsv") == catalog.utf8()
+  })
+}
+
+test "both files match the model's" (seed: u64) with scenarios {
+  world = random_world(seed)
+  scenarios.run(main, autostart: false, () => {
+    for (name, text) in world.files() { write_file(name, text) }
+    expect run_command("{command} {model_options} --target {world.target}").exit_code == 0
+    expect read_file("out/repairs.tsv") == world.repairs()
+    expect read_file("out/abandoned.tsv") == world.abandoned()
   })
 }

@@ -1,0 +1,224 @@
+// A slow, plain model of the whole command, on small random clusters. It calls none of the
+// program's code. Times are minutes after midnight.
+import random
+
+const dump_began = 30
+const grace = 5
+const skew = 1
+const rack_count = 4
+const object_names: List<Text> = ["B", "a", "a b", "end", "é"]
+
+pub const model_options = "--grace 5m --skew 1m"
+
+data Stored { object: Text, generation: Int, index: Int, written: Int }
+data Machine { rack: Int, began: Int?, is_finished: Bool, stored: List<Stored> }
+data Placement { index: Int, node: Int, placed: Int }
+data Record { object: Text, generation: Int, needed: Int, total: Int, homes: List<Placement> }
+pub data World { machines: List<Machine>, records: List<Record>, target: Int }
+
+// Mostly long ago, and otherwise near the times that the rules compare with.
+fn random_time(edit rng: random.Rng) -> Int {
+  if rng.below(5) > 0 { 0 } else { 22 + rng.below(12) }
+}
+
+pub fn random_world(seed: u64) -> World {
+  var rng = random.new(seed), records = List<Record>()
+  var machines = List.filled_by(2 + rng.below(5), _ => Machine {
+    rack: rng.below(rack_count),
+    began: if rng.below(8) == 0 { none } else { 25 + rng.below(10) },
+    is_finished: true,
+    stored: [],
+  })
+
+  for object in object_names {
+    if rng.below(4) > 0 {
+      total = 1 + rng.below(4)
+      var homes = List<Placement>()
+      for index in 0..total {
+        first = rng.below(machines.size)
+        for extra in 0..[0, 1, 1, 1, 1, 1, 2][rng.below(7)] {
+          node = (first + extra) % machines.size
+          placed = random_time(edit rng)
+          homes.push(Placement { index, node, placed })
+          if rng.below(6) > 0 {
+            machines[node].stored.push(Stored { object, generation: 2, index, written: placed })
+          }
+        }
+      }
+
+      records.push(Record { object, generation: 2, needed: 1 + rng.below(total), total, homes })
+    }
+
+    for _ in 0..rng.below(5) {
+      stray = Stored {
+        object,
+        generation: 1 + rng.below(3),
+        index: rng.below(5),
+        written: random_time(edit rng),
+      }
+
+      node = rng.below(machines.size)
+      machines[node].stored.push(stray)
+    }
+  }
+
+  for edit machine in machines {
+    if machine.began is none { machine.stored.clear() }
+    if rng.below(6) == 0 {
+      machine.is_finished = false
+      machine.stored.truncate(rng.below(machine.stored.size + 1))
+    }
+  }
+
+  World { machines, records, target: rng.below(3) }
+}
+
+fn clock(minute: Int) -> Text { "2027-01-07T00:{minute.zero_pad(2)}:00.000Z" }
+
+fn list(items: [Text]) -> Text {
+  if items.is_empty() { "-" } else { items.join(",") }
+}
+
+// Returns the name and the text of each input file.
+pub fn World.files(self) -> List<(Text, Text)> {
+  var files = List<(Text, Text)>(), nodes = "", catalog = "catalog\t{clock(dump_began)}\n"
+  for record in @records {
+    catalog.add("{record.object}\t{record.generation}\t{record.needed}\t{clock(0)}")
+    for index in 0..record.total {
+      homes = record.homes.filter(home => home.index == index).map(home => {
+        if home.placed == 0 { "n{home.node}" } else { "n{home.node}@{clock(home.placed)}" }
+      })
+
+      catalog.add("\t{list(homes)}")
+    }
+
+    catalog.add("\n")
+  }
+
+  for node, machine in @machines {
+    nodes.add("n{node}\track {machine.rack}\n")
+    began = machine.began else continue
+    var listing = "listing\tn{node}\t{clock(began)}\n"
+    for item in machine.stored {
+      listing.add("{item.object}\t{item.generation}\t{item.index}\t{clock(item.written)}\n")
+    }
+
+    if machine.is_finished { listing.add("end\t{machine.stored.size}\n") }
+    files.push(("in/n{node}.list", listing))
+  }
+
+  files + [("nodes", nodes), ("catalog", catalog + "end\t{@records.size}\n"), ("in/README", "")]
+}
+
+fn World.has_recent(self, object: Str, generation: Int) -> Bool {
+  @machines.any(machine => machine.stored.any(item => {
+    item.object == object
+      and item.generation == generation
+      and item.written >= dump_began - grace - skew
+  }))
+}
+
+fn World.lists(self, record: Record, index: Int, node: Int) -> Bool {
+  @machines[node].stored.any(item => {
+    item.object == record.object and item.generation == record.generation and item.index == index
+  })
+}
+
+type State = seen | too_new | unknown | missing
+
+// Returns the index, the node and the state of each copy that was listed or cataloged.
+fn World.copies(self, record: Record) -> List<(Int, Int, State)> {
+  var copies = List<(Int, Int, State)>()
+  for index in 0..record.total {
+    for node in 0..@machines.size {
+      if @lists(record, index, node) { copies.push((index, node, :seen)) }
+    }
+  }
+
+  for home in record.homes {
+    if @lists(record, home.index, home.node) { continue }
+    machine = @machines[home.node]
+    got_past = machine.is_finished or machine.stored.any(item => item.object > record.object)
+    state: State = if machine.began is some(began)
+        and got_past
+        and not @has_recent(record.object, 3) {
+      if began - home.placed <= skew { :too_new } else { :missing }
+    } else {
+      :unknown
+    }
+
+    copies.push((home.index, home.node, state))
+  }
+
+  copies
+}
+
+// Counts the fragments that have a copy in one of `states`, outside the racks whose bits are set.
+fn World.fragments_left(self, record: Record, states: [State], failed: Int = 0) -> Int {
+  Set.of(@copies(record).filter_map(((index, node, state)) => {
+    if states.has(state) and ((failed >> @machines[node].rack) & 1) == 0 { index } else { none }
+  })).size
+}
+
+fn World.survives(self, record: Record, states: [State]) -> Int {
+  var fewest_fatal = rack_count
+  for failed in 0..(1 << rack_count) {
+    if @fragments_left(record, states, failed) < record.needed {
+      fewest_fatal = min(fewest_fatal, Int(u8(failed).count_ones()))
+    }
+  }
+
+  fewest_fatal - 1
+}
+
+pub fn World.repairs(self) -> Text {
+  var rows = List<(Int, Int, Int, Text, Text)>()
+  for record in @records {
+    copies = @copies(record)
+    var lost = List<Text>()
+    for index in 0..record.total {
+      if copies.all(item => item.0 != index or item.2 == :missing) { lost.push("{index}") }
+    }
+
+    survives = @survives(record, [:seen, :too_new])
+    is_whole = lost.is_empty() and copies.all(item => item.2 is :seen | :too_new)
+    if is_whole and survives >= @target { continue }
+
+    var details = "{record.generation}\t{list(lost)}"
+    for state in [State.unknown, State.missing, State.too_new] {
+      details += "\t"
+        + list(copies.filter(item => item.2 == state).map(item => "{item.0}@n{item.1}"))
+    }
+
+    details += if @has_recent(record.object, 3) { "\tnewer-generation" } else { "\t-" }
+    at_best = @survives(record, [:seen, :too_new, :unknown])
+    spare = @fragments_left(record, [:seen, :too_new]) - record.needed
+    rows.push((survives, at_best, spare, record.object, details))
+  }
+
+  "survives\tat_best\tspare\tobject\tgeneration\tlost\tunknown\tmissing\ttoo_new\tnotes\n"
+    + rows.sorted().map(row => "{row.0}\t{row.1}\t{row.2}\t{row.3}\t{row.4}\n").join("")
+}
+
+pub fn World.abandoned(self) -> Text {
+  var text = "node\tobject\tgeneration\tindex\twritten\treason\n"
+  for object in object_names {
+    for node, machine in @machines {
+      for item in machine.stored {
+        if item.object != object or @has_recent(object, item.generation) { continue }
+        var reason = "uncataloged"
+        if @records.first_where(record => record.object == object) is some(record) {
+          if item.generation == record.generation { continue }
+          if @fragments_left(record, [:seen]) < record.needed { continue }
+          reason = if item.generation > record.generation { "uncommitted" } else { "superseded" }
+        }
+
+        text.add(
+          "n{node}\t{object}\t{item.generation}\t{item.index}\t{clock(item.written)}\t{reason}\n"
+        )
+      }
+    }
+  }
+
+  text
+}

@@ -1,5 +1,7 @@
 // These tests run the real main on a simulated machine, which starts with the files in example/.
-import server/scenarios { CommandResult, read_file, run_command, write_file }
+import server/scenarios {
+  CommandResult, check_all_or_nothing, check_concurrent, read_file, run_command, write_file,
+}
 import ./model { model_options, random_world }
 
 const catalog: [u8] = embed "../example/catalog.tsv"
@@ -150,5 +152,43 @@ test "both files match the model's" (seed: u64) with scenarios {
     expect run_command("{command} {model_options} --target {world.target}").exit_code == 0
     expect read_file("out/repairs.tsv") == world.repairs()
     expect read_file("out/abandoned.tsv") == world.abandoned()
+  })
+}
+
+// The two files are replaced one after the other, so each is checked alone.
+test "whatever fails, an output file is the old one or the new one" with scenarios {
+  other = each("out/repairs.tsv", "out/abandoned.tsv")
+  with_example(() => {
+    expect run_command("{command} --target 2 --grace 200h").exit_code == 0
+    check_all_or_nothing(command, ignored_files: [other])
+  })
+}
+
+test "two runs at once leave both files of one of them" with scenarios {
+  with_example(() => check_concurrent(command, "{command} --target 2 --grace 200h"))
+}
+
+test "a damaged input never panics, and a cut one never adds to what's lost or abandoned" (
+  position: u16,
+  new_byte: u8?,
+) with scenarios {
+  (path, original) = each(("catalog", catalog), ("nodes", nodes), ("in/b1.list", b1))
+  var damaged = copy original
+  at = Int(position) % damaged.size
+  if new_byte is some(byte) { damaged[at] = byte } else { damaged.truncate(at) }
+
+  with_example(() => {
+    expect run_command(command).exit_code == 0
+    before = rows("abandoned")
+    write_file(path, damaged)
+    result = run_command(command)
+    expect result.exit_code is 0 | 1
+    if new_byte is none and path == "catalog" { expect result.exit_code == 1 }
+    if new_byte is none and path == "in/b1.list" {
+      expect result.exit_code == 0 and rows("abandoned").all(row => before.has(row))
+      expect ["fragments lost: 1\n", "fragments lost: 2\n"].any(
+        line => result.stdout.contains(line)
+      )
+    }
   })
 }

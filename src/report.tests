@@ -1,0 +1,20 @@
+import random
+import ./cluster { Home }
+import ./repairs
+import ./samples { minute, sample_timing, sighted }
+
+test "an object whose search gave up is marked, and still ranked" {
+  // 80 fragments, each in two of 100 racks, of which 52 have to be destroyed.
+  var rng = random.new(1), sightings = List<Sighting>()
+  nodes = List.filled_by(100, id => Node { name: "n{id}", rack: id, listed: minute(110) })
+  for index in 0..80 {
+    sightings.extend([sighted(index, u64(index)), sighted(rng.below(100), u64(index))])
+  }
+
+  fragments = List<List<Home>>.filled_by(80, node => [Home { node, placed: minute(0) }])
+  entry = Entry { generation: 2, needed: 29, fragments }
+  assessment = repairs.assess(entry, sightings, nodes, sample_timing())
+  expect assessment.rank.survives > 0
+  expect repair_line("wide", entry, assessment, nodes)
+    .ends_with("\twide\t2\t-\t-\t-\t-\tlower-bound\n")
+}

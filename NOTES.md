@@ -16,3 +16,12 @@ SPEC.md gives no file formats, so README.md defines them. These choices are also
 4. Fragments on a silent node are reported as unknown and never as lost.
 5. The queue never says that an object would survive more rack failures than it would, and the object that survives fewest comes first.
 6. A damaged or unfinished catalog dump never produces a report, and a report is never left half written.
+
+## Other rules
+- One malformed or unsorted line, or a wrong count on an end line, refuses the whole run. To go on without that node, remove its listing.
+- A node that the catalog names, or that has a `.list` file, has to be in the nodes file. Other files in the listings folder are ignored.
+- A last line with no newline is ignored in a listing, since it may be torn. So is the catalog's, which leaves the dump unfinished.
+- A listing is trusted however old it is. The summary gives the oldest one's time.
+- A copy of the current generation counts wherever it's found, and is never abandoned, even if it's surplus. One whose index the object doesn't have counts for nothing, and is kept.
+- Times are kept to the microsecond.
+- A run waits for any other that's writing in the same folder, and clears the temporary files that a killed one left there.

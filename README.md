@@ -1,3 +1,115 @@
 # Fragments Against the Catalog
 
-`reconcile` compares a storage catalog with its nodes' disk listings. SPEC.md describes it.
+`reconcile` compares a storage catalog's dump with its nodes' disk listings, all taken while writes
+went on. It writes a repair queue, with the objects that would survive fewest rack failures first,
+and a list of abandoned fragments. It repairs and removes nothing itself.
+
+Build it with `stet build -o tmp/reconcile`, and try it on the cluster in example/:
+
+```console
+$ tmp/reconcile --catalog example/catalog.tsv --nodes example/nodes.tsv --listings example/listings --out tmp/report
+dump began: 2027-01-07T09:00:00.000Z
+oldest listing began: 2027-01-07T08:30:00.000Z
+nodes fully listed: 4 of 5
+  silent: d1
+objects queued: 3 of 5
+  beyond repair: 1
+  rebuildable only if unknown copies exist: 0
+fragments lost: 2
+copies unknown: 1
+copies too new for their listing: 1
+copies abandoned: 2
+copies unused, but not safe to remove: 2
+$ cat tmp/report/repairs.tsv
+survives  at_best  spare  object       generation  lost  unknown  missing    too_new  notes
+-1        -1       -1     thesis.pdf   3           1,2   -        1@b1,2@c1  -        -
+0         0        1      crowded.zip  1           -     -        -          -        -
+0         1        0      cat.jpg      1           -     2@d1     -          -        -
+$ cat tmp/report/abandoned.tsv
+node  object       generation  index  written                   reason
+a1    budget.xls   1           0      2027-01-02T08:00:00.000Z  superseded
+a2    deleted.tmp  1           0      2027-01-02T08:00:00.000Z  uncataloged
+```
+
+| Option | Default | Meaning |
+|-|-|-|
+| `--grace TIME` | `1h` | The longest from writing a fragment until the catalog has it. **If uploads can take longer, raise it.** |
+| `--skew TIME` | `1m` | The most by which a node's clock and the catalog's differ. |
+| `--target N` | `1` | An object that has all of its copies is still queued if it can't survive N rack failures. |
+
+It exits with 0 when the report is written, whatever that says, with 1 for bad input, which leaves
+the last report as it was, with 2 for a bad command line, and with 3 if it can't read or write.
+
+## Input
+In every file, fields are separated by one tab. Times are RFC 3339, as in `2027-01-07T09:00:00Z`.
+An object's name is any bytes but a tab or a newline. Generations are numbers that rise with each
+overwrite.
+
+**The nodes file** has `NODE RACK` for every node, including those that didn't answer. A node's name
+has letters, digits and `. _ : -`.
+
+**The catalog** has one line for each object, sorted by the bytes of its name:
+
+    catalog  TIME-THE-DUMP-BEGAN
+    OBJECT   GENERATION  NEEDED  WRITTEN  FRAGMENT-0  FRAGMENT-1  …
+    end      NUMBER-OF-OBJECTS
+
+Any NEEDED different fragments rebuild the object, and all were in place by the time WRITTEN. A
+fragment's field names its nodes: `n1`, `n1,n7`, or `-` for none. For a copy that a repair or a move
+placed later, write `n7@TIME`.
+
+**A listing** is the file `NODE.list` in the listings folder, and is sorted in the same way:
+
+    listing  NODE  TIME-THE-LISTING-BEGAN
+    OBJECT   GENERATION  INDEX  WRITTEN
+    end      NUMBER-OF-FRAGMENTS
+
+The end line, with its newline, shows that a file is whole. A catalog without it is refused. A node
+with no listing is silent, and one whose listing stops early is silent from its last object on.
+
+## Output
+**repairs.tsv** has each object that has a lost fragment or an unknown or missing copy, or is under
+the target. It's sorted by its first four columns. A copy is written as `INDEX@NODE`.
+
+| Column | Meaning |
+|-|-|
+| `survives` | The object can be rebuilt after any this many racks fail, counting the copies that were listed or are too new. -1 means that those can't rebuild it now. |
+| `at_best` | The same, if every unknown copy exists. -1 means that it's beyond repair. |
+| `spare` | How many different fragments were listed or are too new, less NEEDED. |
+| `lost` | Fragments with no copy that's listed, unknown or too new. |
+| `unknown` | Copies on a silent node, or that an overwrite since the dump may have removed. |
+| `missing` | Copies that aren't where the catalog says. The fragment may have another. |
+| `too_new` | Copies that were placed too late for their node's listing. The catalog's word is taken for them. |
+| `notes` | `newer-generation`: the object may have been overwritten since the dump. `lower-bound`: its duplicates were too tangled to search in some 50 ms, so it may survive more than the two numbers say. |
+
+An object that was deleted or moved after the dump looks damaged, so ask the live catalog before you
+repair it.
+
+**abandoned.tsv** has the copies of objects that the catalog doesn't have (`uncataloged`), of earlier
+generations (`superseded`), and of later ones that never reached it (`uncommitted`). A generation is
+held back if any copy of it was written after the dump began, or within the grace and the skew before
+that. All of an object's generations are held back unless the listings show enough to rebuild the
+current one. A node may have changed since its listing, so remove a copy only if it still has the
+time in `written`.
+
+## Size
+Memory doesn't grow with the number of objects, since a long queue is sorted through a scratch file
+in the output folder. 3 million objects on 2,250 nodes (2.3 GB of input, with every object queued)
+took 17 seconds and 310 MB. All of the listings are open at once, so `ulimit -Hn` has to allow that.
+
+## What's proved, and what's tested
+These are proved for every object, given what was read about it:
+- A fragment written after the dump began is never called abandoned. Nor is one of the current
+  generation, or any other unless enough of the current one was listed to rebuild it. Every other
+  copy is, unless its generation has a recent write.
+- An object is called rebuildable just when enough different fragments of its current generation
+  were listed or are too new. Duplicates count once, and other generations don't count.
+- A fragment that the catalog puts on a silent node is never lost. That copy is unknown, unless the
+  node listed it before it stopped.
+- Unless the object may have been overwritten, a fragment is lost just when nobody listed it, and
+  each node that should have it was listed after it was placed there.
+
+The rest is only tested: reading and merging the files, telling which nodes are silent, the exact
+number of rack failures, the queue's order, and writing the report. The tests compare the whole
+command with a plain model that tries every set of racks. They also kill it and cut its power as it
+writes, after which each output file is the old one or the new one, though there may be one of each.

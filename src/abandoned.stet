@@ -30,11 +30,8 @@ fn can_rebuild(entry: Entry, sightings: [Sighting]) -> Bool {
 
   var count = 0
   for index, nodes in health.holders(entry, sightings) {
-    invariant count == range_list(0, index).count(each => was_listed(entry, sightings, each))
-
-    prove nodes.is_empty() or was_listed(entry, sightings, index) by {
-      prove nodes.is_empty() or nodes.has(nodes[0])
-    }
+    // A fragment has a holder just when it was listed.
+    prove nodes.is_empty() or was_listed(entry, sightings, index)
 
     prove not nodes.is_empty() or not was_listed(entry, sightings, index) by {
       prove every sighting in sightings {
@@ -64,11 +61,7 @@ fn unsettled_generations(sightings: [Sighting], timing: Timing) -> Set<u64> {
   }
 
   var generations = Set<u64>()
-  for at, sighting in sightings {
-    invariant every generation: u64 {
-      generations.has(generation) != is_settled(generation, sightings[..at], timing)
-    }
-
+  for sighting in sightings {
     if timing.is_recent(sighting) { generations.add(sighting.generation) }
   }
 

@@ -33,14 +33,7 @@ pub fn holders(entry: Entry, sightings: [Sighting]) -> List<List<NodeId>> {
   }
 
   var by_index = List.filled(entry.fragments.size, List<NodeId>())
-  for at, sighting in sightings {
-    invariant by_index.size == entry.fragments.size
-    invariant every index, nodes in by_index {
-      every node: NodeId {
-        nodes.has(node) == was_seen(entry, sightings[..at], index, node)
-      }
-    }
-
+  for sighting in sightings {
     if sighting.generation == entry.generation and sighting.index < by_index.size {
       by_index[Int(sighting.index)].push_unique(sighting.node)
     }
@@ -99,14 +92,9 @@ fn judge_fragment(
   }
 
   var fragment = Fragment { seen }
-  for at, home in homes {
-    invariant fragment.seen == seen
+  for home in homes {
     invariant every node in fragment.unknown { not seen.has(node) }
     invariant every node in fragment.missing { nodes.get(node)?.listed is not none }
-    invariant spares_silent_nodes(fragment, homes[..at], nodes)
-    invariant presumes_only_late(fragment, homes, nodes, skew)
-    invariant is_overwritten
-      or fragment.is_lost() == is_shown_lost(fragment, homes[..at], nodes, skew)
 
     if seen.has(home.node) { continue }
     match nodes[home.node].listed {

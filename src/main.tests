@@ -192,3 +192,149 @@ test "a damaged input never panics, and a cut one never adds to what's lost or a
     }
   })
 }
+
+// Runs the command on nodes a to d, which have a rack each, and returns its summary. Fields are
+// written with spaces, T stands for the day of the dump, and OLD and OLDER for times long before.
+fn run_four_nodes(entries: [Str], listings: [Str; 4]) -> Text {
+  write_fields("nodes", "a r1\nb r2\nc r3\nd r4\n")
+  write_fields("catalog", "catalog T09:00:00Z\n{entries.join("\n")}\nend {entries.size}\n")
+  for at, node in ["a", "b", "c", "d"] {
+    write_fields("in/{node}.list", "listing {node} {listings[at]}")
+  }
+
+  result = run_command(command)
+  expect result.exit_code == 0
+  result.stdout
+}
+
+fn write_fields(path: Str, text: Str) {
+  dated = text
+    .replace("T", "2027-01-07T")
+    .replace("OLDER", "2026-12-31T00:00:00Z")
+    .replace("OLD", "2027-01-01T00:00:00Z")
+  write_file(path, dated.replace(" ", "\t"))
+}
+
+fn four_node_summary(
+  queued: Str,
+  unknown: Int,
+  oldest: Str = "07:00",
+  listed: Str = "4 of 4",
+  unconfirmed: Int = 0,
+  lost: Int = 0,
+  held_back: Int = 0,
+) -> Text {
+  """
+    dump began: 2027-01-07T09:00:00.000Z
+    oldest listing began: 2027-01-07T{oldest}:00.000Z
+    nodes fully listed: {listed}
+    objects queued: {queued}
+      beyond repair: 0
+      rebuildable only if unknown copies exist: {unconfirmed}
+    fragments lost: {lost}
+    copies unknown: {unknown}
+    copies too new for their listing: 0
+    copies abandoned: 0
+    copies unused, but not safe to remove: {held_back}
+
+    """
+}
+
+test "a moved fragment isn't counted in the rack that it left" with scenarios {
+  scenarios.run(main, autostart: false, () => {
+    summary = run_four_nodes(
+      ["x 1 2 OLD b@T08:00:00Z b c"],
+      [
+        "T07:00:00Z\nx 1 0 OLD\nend 1\n",
+        "T09:00:00Z\nx 1 0 T08:00:00Z\nx 1 1 OLD\nend 2\n",
+        "T09:00:00Z\nx 1 2 OLD\nend 1\n",
+        "T09:00:00Z\nend 0\n",
+      ],
+    )
+    expect rows("repairs") == ["0 1 1 x 1 - 0@a - - -"] and rows("abandoned").is_empty()
+    expect summary == four_node_summary(queued: "1 of 1", unknown: 1)
+  })
+}
+
+test "a move to an empty rack queues nothing" with scenarios {
+  scenarios.run(main, autostart: false, () => {
+    summary = run_four_nodes(
+      ["x 1 2 OLD d@T08:00:00Z b c"],
+      [
+        "T07:00:00Z\nx 1 0 OLD\nend 1\n",
+        "T09:00:00Z\nx 1 1 OLD\nend 1\n",
+        "T09:00:00Z\nx 1 2 OLD\nend 1\n",
+        "T09:00:00Z\nx 1 0 T08:00:00Z\nend 1\n",
+      ],
+    )
+    expect rows("repairs").is_empty() and rows("abandoned").is_empty()
+    expect summary == four_node_summary(queued: "0 of 1", unknown: 1)
+  })
+}
+
+test "a copy counts if its listing began more than the skew after the move" with scenarios {
+  scenarios.run(main, autostart: false, () => {
+    summary = run_four_nodes(
+      ["x 1 2 OLD b@T08:00:00Z b c", "y 1 2 OLD b@T07:59:59Z b c"],
+      [
+        "T08:01:00Z\nx 1 0 OLD\ny 1 0 OLD\nend 2\n",
+        "T09:00:00Z\nx 1 0 T08:00:00Z\nx 1 1 OLD\ny 1 0 T07:59:59Z\ny 1 1 OLD\nend 4\n",
+        "T09:00:00Z\nx 1 2 OLD\ny 1 2 OLD\nend 2\n",
+        "T09:00:00Z\nend 0\n",
+      ],
+    )
+    expect rows("repairs") == ["0 1 1 x 1 - 0@a - - -"] and rows("abandoned").is_empty()
+    expect summary == four_node_summary(queued: "1 of 2", unknown: 1, oldest: "08:01")
+  })
+}
+
+test "a possibly moved copy isn't lost, and gets nothing removed" with scenarios {
+  scenarios.run(main, autostart: false, () => {
+    summary = run_four_nodes(
+      ["x 2 2 OLD d@T08:00:00Z b c"],
+      [
+        "T07:00:00Z\nx 2 0 OLD\nend 1\n",
+        "T09:00:00Z\nx 1 1 OLDER\nx 2 1 OLD\nend 2\n",
+        "T09:00:00Z\nend 0\n",
+        "T09:00:00Z\nend 0\n",
+      ],
+    )
+    expect rows("abandoned").is_empty()
+    expect rows("repairs") == ["-1 0 -1 x 2 2 0@a 0@d,2@c - -"]
+    expect summary
+      == four_node_summary(queued: "1 of 1", unknown: 1, unconfirmed: 1, lost: 1, held_back: 1)
+  })
+}
+
+test "a copy counts if the catalog still names it, or only another fragment moved" with scenarios {
+  scenarios.run(main, autostart: false, () => {
+    summary = run_four_nodes(
+      ["x 1 2 OLD a,b@T08:00:00Z b c", "y 1 2 OLD b b d@T08:00:00Z"],
+      [
+        "T07:00:00Z\nx 1 0 OLD\ny 1 0 OLD\nend 2\n",
+        "T09:00:00Z\nx 1 0 T08:00:00Z\nx 1 1 OLD\ny 1 0 OLD\ny 1 1 OLD\nend 4\n",
+        "T09:00:00Z\nx 1 2 OLD\nend 1\n",
+        "T09:00:00Z\ny 1 2 T08:00:00Z\nend 1\n",
+      ],
+    )
+    expect rows("repairs").is_empty() and rows("abandoned").is_empty()
+    expect summary == four_node_summary(queued: "0 of 2", unknown: 0)
+  })
+}
+
+test "a move is judged by when the listing began, even if it stopped early" with scenarios {
+  scenarios.run(main, autostart: false, () => {
+    summary = run_four_nodes(
+      ["x 1 2 OLD b@T08:00:00Z b c", "y 1 2 OLD b@T08:00:00Z b c"],
+      [
+        "T07:00:00Z\nx 1 0 OLD\n",
+        "T09:00:00Z\nx 1 0 T08:00:00Z\nx 1 1 OLD\ny 1 0 T08:00:00Z\ny 1 1 OLD\nend 4\n",
+        "T09:00:00Z\nx 1 2 OLD\ny 1 2 OLD\nend 2\n",
+        "T09:00:00Z\ny 1 0 OLD\n",
+      ],
+    )
+    expect rows("repairs") == ["0 1 1 x 1 - 0@a - - -"] and rows("abandoned").is_empty()
+    listed = "2 of 4\n  stopped early: a\n  stopped early: d"
+    expect summary == four_node_summary(queued: "1 of 2", unknown: 1, listed: listed)
+  })
+}

@@ -2,6 +2,7 @@
 import server/scenarios {
   CommandResult, check_all_or_nothing, check_concurrent, read_file, run_command, write_file,
 }
+import ./history { History, history_options, random_history }
 import ./model { model_options, random_world }
 
 const catalog: [u8] = embed "../example/catalog.tsv"
@@ -336,5 +337,53 @@ test "a move is judged by when the listing began, even if it stopped early" with
     expect rows("repairs") == ["0 1 1 x 1 - 0@a - - -"] and rows("abandoned").is_empty()
     listed = "2 of 4\n  stopped early: a\n  stopped early: d"
     expect summary == four_node_summary(queued: "1 of 2", unknown: 1, listed: listed)
+  })
+}
+
+fn run_history(history: History, target: Int) {
+  for (name, text) in history.files() { write_file(name, text) }
+  expect run_command("{command} {history_options} --target {target}").exit_code == 0
+}
+
+// Returns the fields of an output file's row for an object.
+fn row_of(file: Str, object: Str) -> List<Text>? {
+  row = try rows(file).first_where(each => each.contains(" {object} "))
+  row.words().map(word => "{word}")
+}
+
+test "while fragments move, no object looks safer than it really is" (seed: u64) with scenarios {
+  history = random_history(seed, has_faults: true)
+  scenarios.run(main, autostart: false, () => {
+    run_history(history, target: 9)  // This queues every object.
+    for object in history.objects {
+      row = row_of("repairs", object.name) else panic("{object.name} isn't queued")
+      (some(survives), some(at_best)) = (row[0].to_int(), row[1].to_int()) else panic("no rank")
+      expect survives <= history.survives(object) <= at_best
+    }
+  })
+}
+
+test "while fragments move, all is kept of an object that can't be rebuilt" (seed: u64)
+    with scenarios {
+  history = random_history(seed, has_faults: true)
+  scenarios.run(main, autostart: false, () => {
+    run_history(history, target: 1)
+    for object in history.objects {
+      if history.survives(object) < 0 { expect row_of("abandoned", object.name) is none }
+    }
+  })
+}
+
+test "moves alone queue just the objects that are really under the target" (seed: u64)
+    with scenarios {
+  history = random_history(seed, has_faults: false)
+  target = each(0, 1, 2)
+  scenarios.run(main, autostart: false, () => {
+    run_history(history, target)
+    for object in history.objects {
+      survives = history.survives(object)
+      expect row_of("repairs", object.name)?.first()?.to_int()
+        == if survives < target { survives } else { none }
+    }
   })
 }

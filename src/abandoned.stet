@@ -12,34 +12,34 @@ pub fn reason(entry: Entry?, sighting: Sighting) -> Reason {
   if sighting.generation < current.generation { :superseded } else { :uncommitted }
 }
 
-spec fn was_listed(entry: Entry, sightings: [Sighting], index: Int) -> Bool {
-  any sighting in sightings {
-    sighting.generation == entry.generation and sighting.index == index
-  }
+spec fn was_in_place(entry: Entry, sightings: [Sighting], index: Int, skew: Duration) -> Bool {
+  any sighting in sightings { health.is_in_place(sighting, entry, index, skew) }
 }
 
-// Enough different fragments of the entry's own generation were listed to rebuild it.
-spec fn was_seen_whole(entry: Entry, sightings: [Sighting]) -> Bool {
-  range_list(0, entry.fragments.size).count(index => was_listed(entry, sightings, index))
+// Enough different fragments of the entry's own generation were listed to rebuild it, leaving out
+// the copies that may have been moved.
+spec fn was_seen_whole(entry: Entry, sightings: [Sighting], skew: Duration) -> Bool {
+  range_list(0, entry.fragments.size).count(index => was_in_place(entry, sightings, index, skew))
     >= entry.needed
 }
 
-// Only what was listed counts here. A copy that's presumed to exist can't justify a removal.
-fn can_rebuild(entry: Entry, sightings: [Sighting]) -> Bool {
-  claim result == was_seen_whole(entry, sightings)
+// A copy that's presumed to exist, or that may have been moved, can't justify a removal.
+fn can_rebuild(entry: Entry, sightings: [Sighting], skew: Duration) -> Bool {
+  claim result == was_seen_whole(entry, sightings, skew)
 
   var count = 0
-  for index, nodes in health.holders(entry, sightings) {
-    // A fragment has a holder just when it was listed.
-    prove nodes.is_empty() or was_listed(entry, sightings, index)
+  for index, found in health.holders(entry, sightings, skew) {
+    // A fragment was seen just when one of its copies was in place.
+    prove found.seen.is_empty() or was_in_place(entry, sightings, index, skew)
 
-    prove not nodes.is_empty() or not was_listed(entry, sightings, index) by {
+    prove not found.seen.is_empty() or not was_in_place(entry, sightings, index, skew) by {
       prove every sighting in sightings {
-        nodes.has(sighting.node) == health.was_seen(entry, sightings, index, sighting.node)
+        found.seen.has(sighting.node)
+          == health.was_seen(entry, sightings, index, sighting.node, skew)
       }
     }
 
-    if not nodes.is_empty() { count += 1 }
+    if not found.seen.is_empty() { count += 1 }
   }
 
   count >= entry.needed
@@ -75,7 +75,8 @@ pub fn abandoned_copies(object: Object, timing: Timing) -> List<Sighting> {
   // Nor is one of the current generation, or any other unless the current one can be rebuilt.
   claim every sighting in result {
     if object.entry is some(entry) {
-      sighting.generation != entry.generation and was_seen_whole(entry, object.sightings)
+      sighting.generation != entry.generation
+        and was_seen_whole(entry, object.sightings, timing.skew)
     }
   }
 
@@ -85,13 +86,16 @@ pub fn abandoned_copies(object: Object, timing: Timing) -> List<Sighting> {
       == (object.sightings.has(sighting)
         and is_settled(sighting.generation, object.sightings, timing)
         and if object.entry is some(entry) {
-          sighting.generation != entry.generation and was_seen_whole(entry, object.sightings)
+          sighting.generation != entry.generation
+            and was_seen_whole(entry, object.sightings, timing.skew)
         })
   }
 
   unused = object.sightings.filter(sighting => sighting.generation != object.entry?.generation)
   if unused.is_empty() { return [] }
-  if object.entry is some(entry) and not can_rebuild(entry, object.sightings) { return [] }
+  if object.entry is some(entry) and not can_rebuild(entry, object.sightings, timing.skew) {
+    return []
+  }
 
   unsettled = unsettled_generations(object.sightings, timing)
   unused.filter(sighting => not unsettled.has(sighting.generation))

@@ -19,7 +19,14 @@ pub data Entry { generation: u64, needed: Size, fragments: List<List<Home>> }
   where 1 <= needed <= fragments.size
 
 // A copy of a fragment that a node listed.
-pub data Sighting { node: NodeId, generation: u64, index: u64, written: Moment }
+pub data Sighting {
+  node: NodeId,
+  generation: u64,
+  index: u64,
+  written: Moment,
+  // Unlike the node's `listed`, this is known even if the listing stops early.
+  listing_began: Moment,
+}
 
 // All that's known about one object. It has no entry if only the listings mention it.
 pub data Object { name: List<u8>, entry: Entry?, sightings: List<Sighting> }

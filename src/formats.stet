@@ -107,7 +107,7 @@ fn parse_homes(field: [u8], written: Moment, roster: Roster) -> List<Home> {
   })
 }
 
-pub fn parse_sighting(line: [u8], node: NodeId) -> Sighting {
+pub fn parse_sighting(line: [u8], node: NodeId, listing_began: Moment) -> Sighting {
   fields = line.split('\t').list()
   if fields.size != 4 or fields[0].is_empty() {
     fail malformed("expected OBJECT, GENERATION, INDEX and WRITTEN, with tabs between")
@@ -118,5 +118,6 @@ pub fn parse_sighting(line: [u8], node: NodeId) -> Sighting {
     generation: parse_number(fields[1], "generation"),
     index: parse_number(fields[2], "index"),
     written: parse_time(fields[3]),
+    listing_began,
   }
 }

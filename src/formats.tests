@@ -62,9 +62,9 @@ test "a bad line of the catalog is refused" {
 }
 
 test "a line of a listing has exactly four fields" {
-  expect parse_sighting("x y\t2\t5\t{start}", 3) == sighted(3, 5)
+  expect parse_sighting("x y\t2\t5\t{start}", 3, minute(110)) == sighted(3, 5)
   expect object_name("x y\t2\t5\t{start}") == "x y"
 
   line = each("x\t2\t5", "x\t2\t5\t{start}\t", "\t2\t5\t{start}", "x\t2\t-1\t{start}")
-  expect parse_sighting(line, 3) fails Malformed { .. }
+  expect parse_sighting(line, 3, minute(110)) fails Malformed { .. }
 }

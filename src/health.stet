@@ -3,15 +3,21 @@ import ./cluster { Entry, Home, Node, NodeId, Sighting, Timing }
 
 // The nodes that have, or should have, a copy of one fragment.
 pub data Fragment {
-  seen: List<NodeId>,          // These listed it, whether or not the catalog puts it there.
-  too_new: List<NodeId> = [],  // It may have been placed here after the listing had passed.
-  unknown: List<NodeId> = [],  // There's no telling whether it's here, or still ought to be.
-  missing: List<NodeId> = [],  // It ought to be here, and isn't.
+  seen: List<NodeId>,                 // These listed it, and it's taken to be there still.
+  possibly_moved: List<NodeId> = [],  // These listed it, but it may have been moved away since.
+  too_new: List<NodeId> = [],         // It may have been placed here after the listing had passed.
+  unknown: List<NodeId> = [],         // There's no telling whether it's here, or still ought to be.
+  missing: List<NodeId> = [],         // It ought to be here, and isn't.
 }
 
 pub fn Fragment.is_lost(self) -> Bool {
-  @seen.is_empty() and @too_new.is_empty() and @unknown.is_empty()
+  @seen.is_empty() and @too_new.is_empty() and @unknown.is_empty() and @possibly_moved.is_empty()
 }
+
+// The copies that are reported as unknown, in the order that they're reported.
+pub fn Fragment.all_unknown(self) -> List<NodeId> { @unknown + @possibly_moved }
+
+pub fn Fragment.unknown_count(self) -> Size { @unknown.size + @possibly_moved.size }
 
 // Says whether a later generation may have replaced the entry since the dump. The entry's
 // fragments may then have been removed on purpose.
@@ -19,23 +25,82 @@ pub fn may_be_overwritten(entry: Entry, sightings: [Sighting], timing: Timing) -
   sightings.any(sighting => sighting.generation > entry.generation and timing.is_recent(sighting))
 }
 
-pub spec fn was_seen(entry: Entry, sightings: [Sighting], index: Int, node: Int) -> Bool {
+// Says whether one of its fragment's `homes` may have taken this copy's place since it was listed.
+fn is_possibly_moved(sighting: Sighting, homes: [Home], skew: Duration) -> Bool {
+  // A copy is relied on just when the catalog names it, or it was listed after every placement.
+  claim not result
+    == (any home in homes { home.node == sighting.node }
+      or every home in homes { home.placed + skew < sighting.listing_began })
+
+  homes.all(home => home.node != sighting.node)
+    and homes.any(home => home.placed + skew >= sighting.listing_began)
+}
+
+spec fn is_copy_of(sighting: Sighting, entry: Entry, index: Int) -> Bool {
+  sighting.generation == entry.generation
+    and sighting.index == index
+    and index < entry.fragments.size
+}
+
+// This is a copy of that fragment, and the dump gives no reason to think that it has left.
+pub spec fn is_in_place(sighting: Sighting, entry: Entry, index: Int, skew: Duration) -> Bool {
+  is_copy_of(sighting, entry, index)
+    and not is_possibly_moved(sighting, entry.fragments[index], skew)
+}
+
+pub spec fn was_seen(
+  entry: Entry,
+  sightings: [Sighting],
+  index: Int,
+  node: Int,
+  skew: Duration,
+) -> Bool {
   any sighting in sightings {
-    sighting.generation == entry.generation and sighting.index == index and sighting.node == node
+    sighting.node == node and is_in_place(sighting, entry, index, skew)
   }
 }
 
+spec fn may_have_left(
+  entry: Entry,
+  sightings: [Sighting],
+  index: Int,
+  node: Int,
+  skew: Duration,
+) -> Bool {
+  any sighting in sightings {
+    sighting.node == node
+      and is_copy_of(sighting, entry, index)
+      and not is_in_place(sighting, entry, index, skew)
+  }
+}
+
+// The nodes that listed one fragment, divided as they are in a Fragment.
+pub data Holders { seen: List<NodeId> = [], possibly_moved: List<NodeId> = [] }
+
 // Returns the nodes that listed each of the entry's fragments.
-pub fn holders(entry: Entry, sightings: [Sighting]) -> List<List<NodeId>> {
+pub fn holders(entry: Entry, sightings: [Sighting], skew: Duration) -> List<Holders> {
   claim result.size == entry.fragments.size
-  claim every index, nodes in result {
-    every node: NodeId { nodes.has(node) == was_seen(entry, sightings, index, node) }
+  claim every index, found in result {
+    every node: NodeId {
+      found.seen.has(node) == was_seen(entry, sightings, index, node, skew)
+    }
   }
 
-  var by_index = List.filled(entry.fragments.size, List<NodeId>())
+  claim every index, found in result {
+    every node: NodeId {
+      found.possibly_moved.has(node) == may_have_left(entry, sightings, index, node, skew)
+    }
+  }
+
+  var by_index = List.filled(entry.fragments.size, Holders {})
   for sighting in sightings {
     if sighting.generation == entry.generation and sighting.index < by_index.size {
-      by_index[Int(sighting.index)].push_unique(sighting.node)
+      index = Int(sighting.index)
+      if is_possibly_moved(sighting, entry.fragments[index], skew) {
+        by_index[index].possibly_moved.push_unique(sighting.node)
+      } else {
+        by_index[index].seen.push_unique(sighting.node)
+      }
     }
   }
 
@@ -55,7 +120,7 @@ spec fn spares_silent_nodes(fragment: Fragment, homes: [Home], nodes: [Node]) ->
 
 // Nobody listed the fragment, and each node that should have it was listed after it was placed.
 spec fn is_shown_lost(fragment: Fragment, homes: [Home], nodes: [Node], skew: Duration) -> Bool {
-  fragment.seen.is_empty() and every home in homes {
+  fragment.seen.is_empty() and fragment.possibly_moved.is_empty() and every home in homes {
     listed(nodes, home) is some(began) and home.placed + skew < began
   }
 }
@@ -79,24 +144,24 @@ spec fn listed(nodes: [Node], home: Home) -> Moment? { nodes.get(home.node)?.lis
 // Sorts one fragment's homes by what their nodes' listings show.
 fn judge_fragment(
   homes: [Home],
-  seen: [NodeId],
+  found: Holders,
   nodes: [Node],
   skew: Duration,
   is_overwritten: Bool,
 ) -> Fragment {
-  claim result.seen == seen
+  claim result.seen == found.seen and result.possibly_moved == found.possibly_moved
   claim spares_silent_nodes(result, homes, nodes)
   claim presumes_only_late(result, homes, nodes, skew)
   claim if not is_overwritten {
     result.is_lost() == is_shown_lost(result, homes, nodes, skew)
   }
 
-  var fragment = Fragment { seen }
+  var fragment = Fragment { seen: found.seen, possibly_moved: found.possibly_moved }
   for home in homes {
-    invariant every node in fragment.unknown { not seen.has(node) }
+    invariant every node in fragment.unknown { not found.seen.has(node) }
     invariant every node in fragment.missing { nodes.get(node)?.listed is not none }
 
-    if seen.has(home.node) { continue }
+    if found.seen.has(home.node) { continue }
     match nodes[home.node].listed {
       none => fragment.unknown.push(home.node)
       some(_) if is_overwritten => fragment.unknown.push(home.node)
@@ -119,7 +184,13 @@ pub fn judge_fragments(
   claim result.size == entry.fragments.size
   claim every index, fragment in result {
     every node: NodeId {
-      fragment.seen.has(node) == was_seen(entry, sightings, index, node)
+      fragment.seen.has(node) == was_seen(entry, sightings, index, node, timing.skew)
+    }
+  }
+
+  claim every index, fragment in result {
+    every node: NodeId {
+      fragment.possibly_moved.has(node) == may_have_left(entry, sightings, index, node, timing.skew)
     }
   }
 
@@ -133,8 +204,8 @@ pub fn judge_fragments(
   }
 
   is_overwritten = may_be_overwritten(entry, sightings, timing)
-  seen = holders(entry, sightings)
-  List.filled_by(seen.size, index => {
-    judge_fragment(entry.fragments[index], seen[index], nodes, timing.skew, is_overwritten)
+  found = holders(entry, sightings, timing.skew)
+  List.filled_by(found.size, index => {
+    judge_fragment(entry.fragments[index], found[index], nodes, timing.skew, is_overwritten)
   })
 }

@@ -150,7 +150,9 @@ test "both files match the model's" (seed: u64) with scenarios {
   world = random_world(seed)
   scenarios.run(main, autostart: false, () => {
     for (name, text) in world.files() { write_file(name, text) }
-    expect run_command("{command} {model_options} --target {world.target}").exit_code == 0
+    result = run_command("{command} {model_options} --target {world.target}")
+    expect result.exit_code == 0
+    expect result.stdout.contains("copies unknown: {world.unknown_count()}\n")
     expect read_file("out/repairs.tsv") == world.repairs()
     expect read_file("out/abandoned.tsv") == world.abandoned()
   })
@@ -385,5 +387,23 @@ test "moves alone queue just the objects that are really under the target" (seed
       expect row_of("repairs", object.name)?.first()?.to_int()
         == if survives < target { survives } else { none }
     }
+  })
+}
+
+test "possibly moved copies come once each, after their fragment's other unknown copies"
+    with scenarios {
+  scenarios.run(main, autostart: false, () => {
+    // With no @TIME, WRITTEN is when each copy was placed. Node d is silent.
+    summary = run_four_nodes(
+      ["x 1 1 T08:00:00Z d d"],
+      [
+        "T07:00:00Z\nx 1 1 OLD\nx 1 0 OLD\nx 1 0 OLD\nend 3\n",
+        "T07:00:00Z\nx 1 0 OLD\nend 1\n",
+        "T07:00:00Z\nend 0\n",
+        "T07:00:00Z\n",
+      ],
+    )
+    expect rows("repairs") == ["-1 2 -1 x 1 - 0@d,0@a,0@b,1@d,1@a - - -"]
+    expect summary.contains("copies unknown: 5\n")
   })
 }

@@ -9,7 +9,7 @@ const listing_suffix = ".list"
 pub type Answer = complete | silent | stopped_early
 
 // A listing that has a record waiting to be merged.
-unique type Cursor { node: NodeId, file: RecordFile }
+unique type Cursor { node: NodeId, began: Moment, file: RecordFile }
 
 pub unique type Merge {
   pub readonly dump_began: Moment,
@@ -92,7 +92,7 @@ fn Merge.open_listing(edit self, node: NodeId, folder: Path) -> Answer {
     :cut_short => return :silent
     :finished => {}
     :at_record => {
-      @cursors.push(Cursor { node, file })
+      @cursors.push(Cursor { node, began, file })
       @waiting.push(@cursors.size - 1, (a, b) => comes_first(@cursors[a], @cursors[b]))
     }
   }
@@ -143,7 +143,7 @@ fn Merge.take_entry(edit self, name: [u8]) -> Entry {
 fn Merge.take_sighting(edit self) -> Sighting {
   at = @waiting.peek() else panic("a listing is waiting")
   edit cursor = @cursors[at]
-  sighting = formats.parse_sighting(cursor.file.line(), cursor.node) catch e {
+  sighting = formats.parse_sighting(cursor.file.line(), cursor.node, cursor.began) catch e {
     fail cursor.file.error(e.message)
   }
 

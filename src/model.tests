@@ -40,6 +40,13 @@ pub fn random_world(seed: u64) -> World {
           node = (first + extra) % machines.size
           placed = random_time(edit rng)
           homes.push(Placement { index, node, placed })
+
+          // Some nodes may list the copies that this one replaced.
+          for _ in 0..if placed > 0 { rng.below(3) } else { 0 } {
+            source = rng.below(machines.size)
+            machines[source].stored.push(Stored { object, generation: 2, index, written: 0 })
+          }
+
           if rng.below(6) > 0 {
             machines[node].stored.push(Stored { object, generation: 2, index, written: placed })
           }
@@ -124,17 +131,17 @@ fn World.lists(self, record: Record, index: Int, node: Int) -> Bool {
   })
 }
 
-type State = seen | too_new | unknown | missing
+fn World.is_possibly_moved(self, record: Record, index: Int, node: Int) -> Bool {
+  began = @machines[node].began else panic("a node that lists a copy has a listing")
+  homes = record.homes.filter(home => home.index == index)
+  not homes.any(home => home.node == node) and homes.any(home => began - home.placed <= skew)
+}
+
+type State = seen | too_new | unknown | missing | possibly_moved
 
 // Returns the index, the node and the state of each copy that was listed or cataloged.
 fn World.copies(self, record: Record) -> List<(Int, Int, State)> {
   var copies = List<(Int, Int, State)>()
-  for index in 0..record.total {
-    for node in 0..@machines.size {
-      if @lists(record, index, node) { copies.push((index, node, :seen)) }
-    }
-  }
-
   for home in record.homes {
     if @lists(record, home.index, home.node) { continue }
     machine = @machines[home.node]
@@ -150,7 +157,15 @@ fn World.copies(self, record: Record) -> List<(Int, Int, State)> {
     copies.push((home.index, home.node, state))
   }
 
-  copies
+  for index in 0..record.total {
+    for node in 0..@machines.size {
+      if not @lists(record, index, node) { continue }
+      state: State = if @is_possibly_moved(record, index, node) { :possibly_moved } else { :seen }
+      copies.push((index, node, state))
+    }
+  }
+
+  copies.sorted_by(item => item.0)
 }
 
 // Counts the fragments that have a copy in one of `states`, outside the racks whose bits are set.
@@ -181,23 +196,28 @@ pub fn World.repairs(self) -> Text {
     }
 
     survives = @survives(record, [:seen, :too_new])
-    is_whole = lost.is_empty() and copies.all(item => item.2 is :seen | :too_new)
+    is_whole = lost.is_empty() and copies.all(item => item.2 is :seen | :too_new | :possibly_moved)
     if is_whole and survives >= @target { continue }
 
     var details = "{record.generation}\t{list(lost)}"
-    for state in [State.unknown, State.missing, State.too_new] {
+    columns: List<List<State>> = [[:unknown, :possibly_moved], [:missing], [:too_new]]
+    for states in columns {
       details += "\t"
-        + list(copies.filter(item => item.2 == state).map(item => "{item.0}@n{item.1}"))
+        + list(copies.filter(item => states.has(item.2)).map(item => "{item.0}@n{item.1}"))
     }
 
     details += if @has_recent(record.object, 3) { "\tnewer-generation" } else { "\t-" }
-    at_best = @survives(record, [:seen, :too_new, :unknown])
+    at_best = @survives(record, [:seen, :too_new, :unknown, :possibly_moved])
     spare = @fragments_left(record, [:seen, :too_new]) - record.needed
     rows.push((survives, at_best, spare, record.object, details))
   }
 
   "survives\tat_best\tspare\tobject\tgeneration\tlost\tunknown\tmissing\ttoo_new\tnotes\n"
     + rows.sorted().map(row => "{row.0}\t{row.1}\t{row.2}\t{row.3}\t{row.4}\n").join("")
+}
+
+pub fn World.unknown_count(self) -> Int {
+  @records.sum(record => @copies(record).count(item => item.2 is :unknown | :possibly_moved))
 }
 
 pub fn World.abandoned(self) -> Text {

@@ -19,7 +19,7 @@ pub data Assessment {
   may_be_overwritten: Bool,
 }
 
-// The fragment was listed, or the catalog placed it too late for that.
+// The fragment was seen in place, or the catalog placed it too late for that.
 spec fn is_available(fragment: Fragment) -> Bool {
   not fragment.seen.is_empty() or not fragment.too_new.is_empty()
 }
@@ -41,11 +41,11 @@ pub fn assess(entry: Entry, sightings: [Sighting], nodes: [Node], timing: Timing
   fragments = health.judge_fragments(entry, sightings, nodes, timing)
   available = fragments.map(fragment => racks_of(fragment.seen + fragment.too_new, nodes))
   worst = survival(available, entry.needed)
-  best = if fragments.all(fragment => fragment.unknown.is_empty()) {
+  best = if fragments.all(fragment => fragment.unknown_count() == 0) {
     worst
   } else {
     possible = fragments.map(fragment => {
-      racks_of(fragment.seen + fragment.too_new + fragment.unknown, nodes)
+      racks_of(fragment.seen + fragment.too_new + fragment.all_unknown(), nodes)
     })
 
     survival(possible, entry.needed)
@@ -64,7 +64,8 @@ pub fn assess(entry: Entry, sightings: [Sighting], nodes: [Node], timing: Timing
 }
 
 // An object that has all of its copies is still endangered if they're crowded into too few racks
-// to survive `target` failures.
+// to survive `target` failures. A possibly moved copy is no reason to queue it, since the catalog
+// doesn't expect that copy to exist.
 pub fn Assessment.needs_repair(self, target: Size) -> Bool {
   // An object that can't be rebuilt, or that has lost a fragment, is always queued.
   claim if @rank.survives < 0 or @fragments.any(fragment => fragment.is_lost()) { result }

@@ -19,5 +19,5 @@ pub fn sample_entry(homes: [NodeId], placed: Int = 0) -> Entry {
 }
 
 pub fn sighted(node: NodeId, index: u64, generation: u64 = 2, written: Int = 0) -> Sighting {
-  Sighting { node, generation, index, written: minute(written) }
+  Sighting { node, generation, index, written: minute(written), listing_began: minute(110) }
 }

@@ -33,7 +33,7 @@ pub fn Summary.add_assessment(edit self, assessment: Assessment, is_queued: Bool
 
   for fragment in assessment.fragments {
     if fragment.is_lost() { @lost += 1 }
-    @unknown += fragment.unknown.size
+    @unknown += fragment.unknown_count()
     @too_new += fragment.too_new.size
   }
 }

@@ -139,6 +139,13 @@ spec fn presumes_only_late(
   }
 }
 
+// Nothing is missing or awaited if each home listed its copy, whoever else did.
+spec fn trusts_listed_homes(fragment: Fragment, homes: [Home]) -> Bool {
+  if every home in homes { fragment.seen.has(home.node) } {
+    fragment.unknown.is_empty() and fragment.missing.is_empty()
+  }
+}
+
 spec fn listed(nodes: [Node], home: Home) -> Moment? { nodes.get(home.node)?.listed }
 
 // Sorts one fragment's homes by what their nodes' listings show.
@@ -152,6 +159,7 @@ fn judge_fragment(
   claim result.seen == found.seen and result.possibly_moved == found.possibly_moved
   claim spares_silent_nodes(result, homes, nodes)
   claim presumes_only_late(result, homes, nodes, skew)
+  claim trusts_listed_homes(result, homes)
   claim if not is_overwritten {
     result.is_lost() == is_shown_lost(result, homes, nodes, skew)
   }
@@ -195,6 +203,7 @@ pub fn judge_fragments(
   }
 
   claim every index, homes in entry.fragments { spares_silent_nodes(result[index], homes, nodes) }
+  claim every index, homes in entry.fragments { trusts_listed_homes(result[index], homes) }
   claim every index, homes in entry.fragments {
     presumes_only_late(result[index], homes, nodes, timing.skew)
   }

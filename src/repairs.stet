@@ -24,6 +24,14 @@ spec fn is_available(fragment: Fragment) -> Bool {
   not fragment.seen.is_empty() or not fragment.too_new.is_empty()
 }
 
+// The catalog has a home for every fragment, and each of those nodes listed its copy.
+spec fn is_intact(entry: Entry, sightings: [Sighting], skew: Duration) -> Bool {
+  every index, homes in entry.fragments {
+    not homes.is_empty()
+      and every home in homes { health.was_seen(entry, sightings, index, home.node, skew) }
+  }
+}
+
 fn racks_of(ids: [NodeId], nodes: [Node]) -> Racks { ids.map(id => nodes[id].rack) }
 
 pub fn assess(entry: Entry, sightings: [Sighting], nodes: [Node], timing: Timing) -> Assessment {
@@ -38,7 +46,24 @@ pub fn assess(entry: Entry, sightings: [Sighting], nodes: [Node], timing: Timing
   claim (result.rank.at_best >= 0)
     == (result.fragments.count(fragment => not fragment.is_lost()) >= entry.needed)
 
+  // Only the target can queue an intact object, whatever its moves left in other listings.
+  claim if is_intact(entry, sightings, timing.skew) {
+    every target: Size {
+      result.needs_repair(target) == (result.rank.survives < target)
+    }
+  }
+
   fragments = health.judge_fragments(entry, sightings, nodes, timing)
+  prove if is_intact(entry, sightings, timing.skew) {
+    every index, homes in entry.fragments { fragments[index].seen.has(homes[0].node) }
+  }
+
+  prove if is_intact(entry, sightings, timing.skew) {
+    every fragment in fragments {
+      not fragment.is_lost() and fragment.unknown.is_empty() and fragment.missing.is_empty()
+    }
+  }
+
   available = fragments.map(fragment => racks_of(fragment.seen + fragment.too_new, nodes))
   worst = survival(available, entry.needed)
   best = if fragments.all(fragment => fragment.unknown_count() == 0) {
@@ -47,6 +72,9 @@ pub fn assess(entry: Entry, sightings: [Sighting], nodes: [Node], timing: Timing
     possible = fragments.map(fragment => {
       racks_of(fragment.seen + fragment.too_new + fragment.all_unknown(), nodes)
     })
+
+    prove possible.count(racks => not racks.is_empty())
+      == fragments.count(fragment => not fragment.is_lost())
 
     survival(possible, entry.needed)
   }

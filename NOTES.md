@@ -1,27 +1,31 @@
 # Notes
 
 ## Open questions about the spec
-SPEC.md gives no file formats, so README.md defines them. These choices are also the owner's to confirm.
-
-- **How long can a write take?** A fragment written just *before* the dump began may belong to an upload that reached the catalog after the dump had passed it. The spec would allow calling it abandoned. We hold it back for a grace period, one hour unless told otherwise. A service with slower uploads has to raise that.
-- **Is a stale generation safe to remove while the current one can't be rebuilt?** We say no, since it may be all that's left of the object.
-- **Which fragments are "on" a silent node?** Those that the catalog puts there. A copy that neither the catalog nor a listing mentions can't be known.
-- **Does a copy that was placed after its node was listed count toward rebuilding?** We say yes, because the catalog's word is the later one. Otherwise every new object would head the queue. It never counts toward removing anything.
-- **An object that's deleted or moved after the dump** looks the same as one that lost fragments. Whoever repairs it has to ask the live catalog first.
+None.
 
 ## Rules that must always hold
 1. A fragment written after the catalog dump began is never called abandoned.
 2. Nothing that an object may still need is called abandoned: no fragment of its current generation, and none at all while that generation can't be rebuilt.
 3. Duplicate copies of one fragment count once toward rebuilding, and different generations never count together.
 4. Fragments on a silent node are reported as unknown and never as lost.
-5. The queue never says that an object would survive more rack failures than it would, and the object that survives fewest comes first.
+5. The queue never says that an object would survive more rack failures than it would, and the object that survives fewest comes first. The limit is that the input can't show a move made after the dump, or an old copy that's removed later than the move's time plus the skew.
 6. A damaged or unfinished catalog dump never produces a report, and a report is never left half written.
+7. A copy that the dump shows may have been moved away never makes an object look safer, or gets anything removed. It only counts toward `at_best`, and keeps its fragment from being lost.
+8. A harmless move doesn't put a healthy object in the queue.
 
 ## Other rules
+The owner has settled these five choices:
+- A fragment written just *before* the dump began may belong to an upload that reached the catalog after the dump had passed it. It's held back for a grace period, one hour unless told otherwise.
+- A stale generation isn't safe to remove while the current one can't be rebuilt, since it may be all that's left of the object.
+- The fragments "on" a silent node are those that the catalog puts there. A copy that neither the catalog nor a listing mentions can't be known.
+- A copy that was placed after its node was listed counts toward rebuilding, because the catalog's word is the later one. It never counts toward removing anything.
+- An object that's deleted or moved after the dump looks the same as one that lost fragments. Whoever repairs it has to ask the live catalog first.
+
+The rest:
 - One malformed or unsorted line, or a wrong count on an end line, refuses the whole run. To go on without that node, remove its listing.
 - A node that the catalog names, or that has a `.list` file, has to be in the nodes file. Other files in the listings folder are ignored.
 - A last line with no newline is ignored in a listing, since it may be torn. So is the catalog's, which leaves the dump unfinished.
 - A listing is trusted however old it is. The summary gives the oldest one's time.
-- A copy of the current generation counts wherever it's found, and is never abandoned, even if it's surplus. One whose index the object doesn't have counts for nothing, and is kept.
+- A copy of the current generation counts wherever it's found, unless it's possibly moved. It's never abandoned, even if it's surplus. One whose index the object doesn't have counts for nothing, and is kept.
 - Times are kept to the microsecond.
 - A run waits for any other that's writing in the same folder, and clears the temporary files that a killed one left there.

@@ -71,26 +71,33 @@ with no listing is silent, and one whose listing stops early is silent from its 
 **repairs.tsv** has each object that has a lost fragment or an unknown or missing copy, or is under
 the target. It's sorted by its first four columns. A copy is written as `INDEX@NODE`.
 
+A listed copy of the current generation is *possibly moved* if the catalog doesn't name its node for
+that fragment, and has a copy of the fragment whose time (`@TIME`, or else WRITTEN) plus the skew is
+at or after the start of that node's listing, finished or not. It's counted as unknown and not as
+listed, but doesn't by itself queue an object.
+
 | Column | Meaning |
 |-|-|
 | `survives` | The object can be rebuilt after any this many racks fail, counting the copies that were listed or are too new. -1 means that those can't rebuild it now. |
 | `at_best` | The same, if every unknown copy exists. -1 means that it's beyond repair. |
 | `spare` | How many different fragments were listed or are too new, less NEEDED. |
 | `lost` | Fragments with no copy that's listed, unknown or too new. |
-| `unknown` | Copies on a silent node, or that an overwrite since the dump may have removed. |
+| `unknown` | Copies on a silent node, or that an overwrite since the dump may have removed. A fragment's possibly moved copies come after those, in the nodes file's order. |
 | `missing` | Copies that aren't where the catalog says. The fragment may have another. |
 | `too_new` | Copies that were placed too late for their node's listing. The catalog's word is taken for them. |
 | `notes` | `newer-generation`: the object may have been overwritten since the dump. `lower-bound`: its duplicates were too tangled to search in some 50 ms, so it may survive more than the two numbers say. |
 
 An object that was deleted or moved after the dump looks damaged, so ask the live catalog before you
-repair it.
+repair it. It can also look safer than it is: **the input can't show a move made after the dump, or
+an old copy that's removed later than the move's time plus the skew.** A copy that was listed before
+it went may then still be counted.
 
 **abandoned.tsv** has the copies of objects that the catalog doesn't have (`uncataloged`), of earlier
 generations (`superseded`), and of later ones that never reached it (`uncommitted`). A generation is
 held back if any copy of it was written after the dump began, or within the grace and the skew before
 that. All of an object's generations are held back unless the listings show enough to rebuild the
-current one. A node may have changed since its listing, so remove a copy only if it still has the
-time in `written`.
+current one without a possibly moved copy. A node may have changed since its listing, so remove a
+copy only if it still has the time in `written`.
 
 ## Size
 Memory doesn't grow with the number of objects, since a long queue is sorted through a scratch file
@@ -100,16 +107,22 @@ took 17 seconds and 310 MB. All of the listings are open at once, so `ulimit -Hn
 ## What's proved, and what's tested
 These are proved for every object, given what was read about it:
 - A fragment written after the dump began is never called abandoned. Nor is one of the current
-  generation, or any other unless enough of the current one was listed to rebuild it. Every other
-  copy is, unless its generation has a recent write.
+  generation, or any other unless enough of the current one was listed to rebuild it without a
+  possibly moved copy. Every other copy is, unless its generation has a recent write.
 - An object is called rebuildable just when enough different fragments of its current generation
-  were listed or are too new. Duplicates count once, and other generations don't count.
+  were listed or are too new. Duplicates count once. Other generations and possibly moved copies
+  don't count.
+- A possibly moved copy keeps its fragment from being lost. If every fragment has a node in the
+  catalog, and each of those listed its copy, the object is queued just when it's under the target,
+  whatever other copies were listed.
 - A fragment that the catalog puts on a silent node is never lost. That copy is unknown, unless the
   node listed it before it stopped.
 - Unless the object may have been overwritten, a fragment is lost just when nobody listed it, and
   each node that should have it was listed after it was placed there.
 
 The rest is only tested: reading and merging the files, telling which nodes are silent, the exact
-number of rack failures, the queue's order, and writing the report. The tests compare the whole
-command with a plain model that tries every set of racks. They also kill it and cut its power as it
-writes, after which each output file is the old one or the new one, though there may be one of each.
+number of rack failures (and so that a possibly moved copy adds none), the queue's order, and
+writing the report. The tests compare the whole command with a plain model that tries every set of
+racks, and with where the copies really are in clusters that are rebalanced while they're listed.
+They also kill it and cut its power as it writes, after which each output file is the old one or the
+new one, though there may be one of each.

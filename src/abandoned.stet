@@ -32,12 +32,7 @@ fn can_rebuild(entry: Entry, sightings: [Sighting], skew: Duration) -> Bool {
     // A fragment was seen just when one of its copies was in place.
     prove found.seen.is_empty() or was_in_place(entry, sightings, index, skew)
 
-    prove not found.seen.is_empty() or not was_in_place(entry, sightings, index, skew) by {
-      prove every sighting in sightings {
-        found.seen.has(sighting.node)
-          == health.was_seen(entry, sightings, index, sighting.node, skew)
-      }
-    }
+    prove not found.seen.is_empty() or not was_in_place(entry, sightings, index, skew)
 
     if not found.seen.is_empty() { count += 1 }
   }

@@ -1,7 +1,7 @@
 # Notes
 
 ## Open questions about the spec
-None.
+- Is a node that the catalog names twice for one fragment, as in `n1,n1@TIME`, one copy or two? For now each mention is judged by its own time, so the report and the totals may have it twice, even as both missing and too new. That errs toward queuing the object. It counts once toward rebuilding and toward `survives`.
 
 ## Rules that must always hold
 1. A fragment written after the catalog dump began is never called abandoned.

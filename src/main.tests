@@ -3,7 +3,7 @@ import server/scenarios {
   CommandResult, check_all_or_nothing, check_concurrent, read_file, run_command, write_file,
 }
 import ./history { History, history_options, random_history }
-import ./model { model_options, random_world }
+import ./model { random_world }
 
 const catalog: [u8] = embed "../example/catalog.tsv"
 const nodes: [u8] = embed "../example/nodes.tsv"
@@ -146,13 +146,11 @@ test "an input is never overwritten" with scenarios {
   })
 }
 
-test "both files match the model's" (seed: u64) with scenarios {
+test "both files and the summary match the model's" (seed: u64) with scenarios {
   world = random_world(seed)
   scenarios.run(main, autostart: false, () => {
     for (name, text) in world.files() { write_file(name, text) }
-    result = run_command("{command} {model_options} --target {world.target}")
-    expect result.exit_code == 0
-    expect result.stdout.contains("copies unknown: {world.unknown_count()}\n")
+    expect run_command("{command} {world.options()}") == CommandResult { stdout: world.summary() }
     expect read_file("out/repairs.tsv") == world.repairs()
     expect read_file("out/abandoned.tsv") == world.abandoned()
   })
@@ -405,5 +403,16 @@ test "possibly moved copies come once each, after their fragment's other unknown
     )
     expect rows("repairs") == ["-1 2 -1 x 1 - 0@d,0@a,0@b,1@d,1@a - - -"]
     expect summary.contains("copies unknown: 5\n")
+  })
+}
+
+test "a node that's named twice for a fragment is reported twice, but counts once" with scenarios {
+  scenarios.run(main, autostart: false, () => {
+    summary = run_four_nodes(
+      ["x 1 2 OLD a,a d,d", "y 1 1 OLD b,b@T08:00:00Z"],
+      ["T07:00:00Z\nx 1 0 OLD\nend 1\n", "T07:00:00Z\nend 0\n", "T07:00:00Z\nend 0\n", ""],
+    )
+    expect rows("repairs") == ["-1 0 -1 x 1 - 1@d,1@d - - -", "0 0 0 y 1 - - 0@b 0@b -"]
+    expect summary.contains("copies unknown: 2\n")
   })
 }

@@ -3,18 +3,29 @@
 import random
 
 const dump_began = 30
-const grace = 5
-const skew = 1
 const rack_count = 4
 const object_names: List<Text> = ["B", "a", "a b", "end", "é"]
-
-pub const model_options = "--grace 5m --skew 1m"
 
 data Stored { object: Text, generation: Int, index: Int, written: Int }
 data Machine { rack: Int, began: Int?, is_finished: Bool, stored: List<Stored> }
 data Placement { index: Int, node: Int, placed: Int }
-data Record { object: Text, generation: Int, needed: Int, total: Int, homes: List<Placement> }
-pub data World { machines: List<Machine>, records: List<Record>, target: Int }
+
+data Record {
+  object: Text,
+  generation: Int,
+  needed: Int,
+  total: Int,
+  written: Int,
+  homes: List<Placement>,
+}
+
+pub data World {
+  machines: List<Machine>,
+  records: List<Record>,
+  grace: Int,
+  skew: Int,
+  target: Int,
+}
 
 // Mostly long ago, and otherwise near the times that the rules compare with.
 fn random_time(edit rng: random.Rng) -> Int {
@@ -33,12 +44,13 @@ pub fn random_world(seed: u64) -> World {
   for object in object_names {
     if rng.below(4) > 0 {
       total = 1 + rng.below(4)
+      written = random_time(edit rng)
       var homes = List<Placement>()
       for index in 0..total {
         first = rng.below(machines.size)
-        for extra in 0..[0, 1, 1, 1, 1, 1, 2][rng.below(7)] {
-          node = (first + extra) % machines.size
-          placed = random_time(edit rng)
+        for _ in 0..[0, 1, 1, 1, 1, 1, 2, 3][rng.below(8)] {
+          node = (first + rng.below(3)) % machines.size  // This may be the same node again.
+          placed = if rng.below(5) > 0 { written } else { 22 + rng.below(12) }
           homes.push(Placement { index, node, placed })
 
           // Some nodes may list the copies that this one replaced.
@@ -53,13 +65,14 @@ pub fn random_world(seed: u64) -> World {
         }
       }
 
-      records.push(Record { object, generation: 2, needed: 1 + rng.below(total), total, homes })
+      needed = 1 + rng.below(total)
+      records.push(Record { object, generation: 2, needed, total, written, homes })
     }
 
     for _ in 0..rng.below(5) {
       stray = Stored {
         object,
-        generation: 1 + rng.below(3),
+        generation: [0, 1, 1, 2, 2, 3, 3, 10][rng.below(8)],
         index: rng.below(5),
         written: random_time(edit rng),
       }
@@ -77,8 +90,16 @@ pub fn random_world(seed: u64) -> World {
     }
   }
 
-  World { machines, records, target: rng.below(3) }
+  World {
+    machines,
+    records,
+    grace: [0, 3, 5][rng.below(3)],
+    skew: rng.below(3),
+    target: rng.below(3),
+  }
 }
+
+pub fn World.options(self) -> Text { "--grace {@grace}m --skew {@skew}m --target {@target}" }
 
 fn clock(minute: Int) -> Text { "2027-01-07T00:{minute.zero_pad(2)}:00.000Z" }
 
@@ -90,10 +111,10 @@ fn list(items: [Text]) -> Text {
 pub fn World.files(self) -> List<(Text, Text)> {
   var files = List<(Text, Text)>(), nodes = "", catalog = "catalog\t{clock(dump_began)}\n"
   for record in @records {
-    catalog.add("{record.object}\t{record.generation}\t{record.needed}\t{clock(0)}")
+    catalog.add("{record.object}\t{record.generation}\t{record.needed}\t{clock(record.written)}")
     for index in 0..record.total {
       homes = record.homes.filter(home => home.index == index).map(home => {
-        if home.placed == 0 { "n{home.node}" } else { "n{home.node}@{clock(home.placed)}" }
+        "n{home.node}" + if home.placed == record.written { "" } else { "@{clock(home.placed)}" }
       })
 
       catalog.add("\t{list(homes)}")
@@ -121,7 +142,13 @@ fn World.has_recent(self, object: Str, generation: Int) -> Bool {
   @machines.any(machine => machine.stored.any(item => {
     item.object == object
       and item.generation == generation
-      and item.written >= dump_began - grace - skew
+      and item.written >= dump_began - @grace - @skew
+  }))
+}
+
+fn World.has_newer(self, record: Record) -> Bool {
+  @machines.any(machine => machine.stored.any(item => {
+    item.generation > record.generation and @has_recent(record.object, item.generation)
   }))
 }
 
@@ -134,7 +161,7 @@ fn World.lists(self, record: Record, index: Int, node: Int) -> Bool {
 fn World.is_possibly_moved(self, record: Record, index: Int, node: Int) -> Bool {
   began = @machines[node].began else panic("a node that lists a copy has a listing")
   homes = record.homes.filter(home => home.index == index)
-  not homes.any(home => home.node == node) and homes.any(home => began - home.placed <= skew)
+  not homes.any(home => home.node == node) and homes.any(home => began - home.placed <= @skew)
 }
 
 type State = seen | too_new | unknown | missing | possibly_moved
@@ -146,10 +173,8 @@ fn World.copies(self, record: Record) -> List<(Int, Int, State)> {
     if @lists(record, home.index, home.node) { continue }
     machine = @machines[home.node]
     got_past = machine.is_finished or machine.stored.any(item => item.object > record.object)
-    state: State = if machine.began is some(began)
-        and got_past
-        and not @has_recent(record.object, 3) {
-      if began - home.placed <= skew { :too_new } else { :missing }
+    state: State = if machine.began is some(began) and got_past and not @has_newer(record) {
+      if began - home.placed <= @skew { :too_new } else { :missing }
     } else {
       :unknown
     }
@@ -206,7 +231,7 @@ pub fn World.repairs(self) -> Text {
         + list(copies.filter(item => states.has(item.2)).map(item => "{item.0}@n{item.1}"))
     }
 
-    details += if @has_recent(record.object, 3) { "\tnewer-generation" } else { "\t-" }
+    details += if @has_newer(record) { "\tnewer-generation" } else { "\t-" }
     at_best = @survives(record, [:seen, :too_new, :unknown, :possibly_moved])
     spare = @fragments_left(record, [:seen, :too_new]) - record.needed
     rows.push((survives, at_best, spare, record.object, details))
@@ -214,10 +239,6 @@ pub fn World.repairs(self) -> Text {
 
   "survives\tat_best\tspare\tobject\tgeneration\tlost\tunknown\tmissing\ttoo_new\tnotes\n"
     + rows.sorted().map(row => "{row.0}\t{row.1}\t{row.2}\t{row.3}\t{row.4}\n").join("")
-}
-
-pub fn World.unknown_count(self) -> Int {
-  @records.sum(record => @copies(record).count(item => item.2 is :unknown | :possibly_moved))
 }
 
 pub fn World.abandoned(self) -> Text {
@@ -241,4 +262,43 @@ pub fn World.abandoned(self) -> Text {
   }
 
   text
+}
+
+pub fn World.summary(self) -> Text {
+  var text = "dump began: {clock(dump_began)}\n", unlisted = "", starts = List<Int>()
+  for node, machine in @machines {
+    if machine.began is some(began) and (machine.is_finished or not machine.stored.is_empty()) {
+      starts.push(began)
+      if not machine.is_finished { unlisted.add("  stopped early: n{node}\n") }
+    } else {
+      unlisted.add("  silent: n{node}\n")
+    }
+  }
+
+  if starts.min() is some(oldest) { text.add("oldest listing began: {clock(oldest)}\n") }
+  text.add("nodes fully listed: {@machines.size - unlisted.count("\n")} of {@machines.size}\n")
+
+  not_missing: List<State> = [:seen, :too_new, :unknown, :possibly_moved]
+  beyond_repair = @records.count(record => @fragments_left(record, not_missing) < record.needed)
+  short = @records.count(record => @fragments_left(record, [:seen, :too_new]) < record.needed)
+  copies = @records.flat_map(record => @copies(record))
+  abandoned = @abandoned().lines().size - 1
+  unused = @machines.sum(machine => machine.stored.count(item => {
+    not @records.any(record => {
+      (record.object, record.generation) == (item.object, item.generation)
+        and item.index < record.total
+    })
+  }))
+
+  text + unlisted + """
+    objects queued: {@repairs().lines().size - 1} of {@records.size}
+      beyond repair: {beyond_repair}
+      rebuildable only if unknown copies exist: {short - beyond_repair}
+    fragments lost: {@records.sum(record => record.total - @fragments_left(record, not_missing))}
+    copies unknown: {copies.count(item => item.2 is :unknown | :possibly_moved)}
+    copies too new for their listing: {copies.count(item => item.2 is :too_new)}
+    copies abandoned: {abandoned}
+    copies unused, but not safe to remove: {unused - abandoned}
+
+    """
 }

@@ -19,9 +19,20 @@ pub fn Fragment.all_unknown(self) -> List<NodeId> { @unknown + @possibly_moved }
 
 pub fn Fragment.unknown_count(self) -> Size { @unknown.size + @possibly_moved.size }
 
+// A copy of a later generation was written since the dump began, or so shortly before that the dump
+// may have missed it.
+pub spec fn has_newer_write(entry: Entry, sightings: [Sighting], timing: Timing) -> Bool {
+  any sighting in sightings {
+    entry.generation < sighting.generation
+      and timing.dump_began - timing.grace - timing.skew <= sighting.written
+  }
+}
+
 // Says whether a later generation may have replaced the entry since the dump. The entry's
 // fragments may then have been removed on purpose.
 pub fn may_be_overwritten(entry: Entry, sightings: [Sighting], timing: Timing) -> Bool {
+  claim result == has_newer_write(entry, sightings, timing)
+
   sightings.any(sighting => sighting.generation > entry.generation and timing.is_recent(sighting))
 }
 
@@ -120,9 +131,43 @@ spec fn spares_silent_nodes(fragment: Fragment, homes: [Home], nodes: [Node]) ->
 
 // Nobody listed the fragment, and each node that should have it was listed after it was placed.
 spec fn is_shown_lost(fragment: Fragment, homes: [Home], nodes: [Node], skew: Duration) -> Bool {
-  fragment.seen.is_empty() and fragment.possibly_moved.is_empty() and every home in homes {
-    listed(nodes, home) is some(began) and home.placed + skew < began
-  }
+  fragment.seen.is_empty()
+    and fragment.possibly_moved.is_empty()
+    and every home in homes { is_due(home, nodes, skew) }
+}
+
+// The node's listing began so long after the copy was placed that it ought to show it.
+pub spec fn is_due(home: Home, nodes: [Node], skew: Duration) -> Bool {
+  listed(nodes, home) is some(began) and home.placed + skew < began
+}
+
+pub spec fn is_too_new(home: Home, nodes: [Node], skew: Duration) -> Bool {
+  listed(nodes, home) is some(began) and home.placed + skew >= began
+}
+
+// A cataloged copy that wasn't listed is unknown if its node is silent, or if the object may have
+// been overwritten. Otherwise it's too new or missing. No other copy is any of those.
+spec fn explains_unlisted(
+  fragment: Fragment,
+  homes: [Home],
+  nodes: [Node],
+  skew: Duration,
+  is_overwritten: Bool,
+) -> Bool {
+  unlisted = homes.filter(home => not fragment.seen.has(home.node))
+  unknown = unlisted.filter(home => is_overwritten or listed(nodes, home) is none)
+  too_new = unlisted.filter(home => not is_overwritten and is_too_new(home, nodes, skew))
+  missing = unlisted.filter(home => not is_overwritten and is_due(home, nodes, skew))
+  fragment.unknown == unknown.map(home => home.node)
+    and fragment.too_new == too_new.map(home => home.node)
+    and fragment.missing == missing.map(home => home.node)
+}
+
+// An overwrite may have removed any copy on purpose, so a fragment is then only lost if it has no
+// copy in the catalog or in a listing.
+spec fn spares_overwritten(fragment: Fragment, homes: [Home]) -> Bool {
+  fragment.is_lost()
+    == (homes.is_empty() and fragment.seen.is_empty() and fragment.possibly_moved.is_empty())
 }
 
 // A copy that wasn't listed is only presumed to exist if it was placed too late for the listing.
@@ -160,12 +205,16 @@ fn judge_fragment(
   claim spares_silent_nodes(result, homes, nodes)
   claim presumes_only_late(result, homes, nodes, skew)
   claim trusts_listed_homes(result, homes)
-  claim if not is_overwritten {
+  claim explains_unlisted(result, homes, nodes, skew, is_overwritten)
+  claim if is_overwritten {
+    spares_overwritten(result, homes)
+  } else {
     result.is_lost() == is_shown_lost(result, homes, nodes, skew)
   }
 
   var fragment = Fragment { seen: found.seen, possibly_moved: found.possibly_moved }
-  for home in homes {
+  for at, home in homes {
+    invariant explains_unlisted(fragment, homes[..at], nodes, skew, is_overwritten)
     invariant every node in fragment.unknown { not found.seen.has(node) }
     invariant every node in fragment.missing { nodes.get(node)?.listed is not none }
 
@@ -208,8 +257,17 @@ pub fn judge_fragments(
     presumes_only_late(result[index], homes, nodes, timing.skew)
   }
 
-  claim may_be_overwritten(entry, sightings, timing) or every index, homes in entry.fragments {
-    result[index].is_lost() == is_shown_lost(result[index], homes, nodes, timing.skew)
+  spec has_newer = has_newer_write(entry, sightings, timing)
+  claim every index, homes in entry.fragments {
+    explains_unlisted(result[index], homes, nodes, timing.skew, has_newer)
+  }
+
+  claim every index, homes in entry.fragments {
+    if has_newer {
+      spares_overwritten(result[index], homes)
+    } else {
+      result[index].is_lost() == is_shown_lost(result[index], homes, nodes, timing.skew)
+    }
   }
 
   is_overwritten = may_be_overwritten(entry, sightings, timing)

@@ -32,6 +32,16 @@ spec fn is_intact(entry: Entry, sightings: [Sighting], skew: Duration) -> Bool {
   }
 }
 
+// The catalog has a copy that its node didn't list, though the node is silent or ought to have.
+pub spec fn lacks_copy(entry: Entry, sightings: [Sighting], nodes: [Node], skew: Duration) -> Bool {
+  any index, homes in entry.fragments {
+    any home in homes {
+      not health.was_seen(entry, sightings, index, home.node, skew)
+        and not health.is_too_new(home, nodes, skew)
+    }
+  }
+}
+
 fn racks_of(ids: [NodeId], nodes: [Node]) -> Racks { ids.map(id => nodes[id].rack) }
 
 pub fn assess(entry: Entry, sightings: [Sighting], nodes: [Node], timing: Timing) -> Assessment {
@@ -45,6 +55,13 @@ pub fn assess(entry: Entry, sightings: [Sighting], nodes: [Node], timing: Timing
   // It's only said to be beyond repair if too many are lost. Unknown ones don't count as lost.
   claim (result.rank.at_best >= 0)
     == (result.fragments.count(fragment => not fragment.is_lost()) >= entry.needed)
+
+  // An object with a missing copy, or one on a silent node, is queued whatever the target is.
+  claim if lacks_copy(entry, sightings, nodes, timing.skew) {
+    every target: Size { result.needs_repair(target) }
+  }
+
+  claim result.may_be_overwritten == health.has_newer_write(entry, sightings, timing)
 
   // Only the target can queue an intact object, whatever its moves left in other listings.
   claim if is_intact(entry, sightings, timing.skew) {
@@ -97,6 +114,9 @@ pub fn assess(entry: Entry, sightings: [Sighting], nodes: [Node], timing: Timing
 pub fn Assessment.needs_repair(self, target: Size) -> Bool {
   // An object that can't be rebuilt, or that has lost a fragment, is always queued.
   claim if @rank.survives < 0 or @fragments.any(fragment => fragment.is_lost()) { result }
+
+  // So is one that's under the target.
+  claim if @rank.survives < target { result }
 
   @rank.survives < target or @fragments.any(fragment => {
     fragment.is_lost() or not fragment.unknown.is_empty() or not fragment.missing.is_empty()

@@ -3,6 +3,7 @@
 // While each fragment is in one rack, the worst case is that the fullest racks fail. A fragment
 // with copies in several racks is only destroyed when all of them fail, which makes the question
 // NP-hard, so those cases are searched.
+part proofs/survival
 
 // The racks that have a copy of one fragment. A rack may be repeated.
 pub type Racks = List<Size>
@@ -26,6 +27,18 @@ type OutOfBudget {}
 // A rack's share of the fragments, when each one's weight is split among the racks that have it.
 data Load { rack: Size, weight: Int, has_duplicate: Bool }
 
+// The racks that fail together.
+pub spec data Outage { racks: List<Size> }
+
+// Every copy of the fragment is in a rack that failed.
+pub spec fn is_destroyed(racks: [Size], outage: Outage) -> Bool {
+  every rack in racks { outage.racks.has(rack) }
+}
+
+pub spec fn fragments_left(fragments: [Racks], outage: Outage) -> Int {
+  fragments.count(racks => not is_destroyed(racks, outage))
+}
+
 // `fragments` has an item for each fragment, and any `needed` of them can rebuild the object.
 pub fn survival(fragments: [Racks], needed: Size, budget: Int = search_budget) -> Survival {
   require needed >= 1
@@ -34,16 +47,30 @@ pub fn survival(fragments: [Racks], needed: Size, budget: Int = search_budget) -
   claim (result.failures >= 0) == (fragments.count(racks => not racks.is_empty()) >= needed)
   claim result.failures >= -1
 
+  // The answer is never too high: whichever racks fail, up to that many, enough is left.
+  claim every outage: Outage {
+    if outage.racks.size <= result.failures { fragments_left(fragments, outage) >= needed }
+  }
+
   spare = fragments.count(racks => not racks.is_empty()) - needed
   if spare < 0 { return Survival { failures: -1 } }
 
   present = fragments.filter(racks => not racks.is_empty()).map(racks => distinct(racks))
   loads = heaviest_first(present)
   var fatal = fewest_to_outweigh(loads, spare + 1) else panic("the loads cover every fragment")
+  proof too_light(present, loads, spare + 1, fatal - 1)
+  prove every outage: Outage {
+    fragments_left(fragments, outage) == present.size - destroyed_count(present, outage)
+  } by {
+    present_is_enough(fragments, present, outage)
+  }
+
   if loads.all(load => not load.has_duplicate) { return Survival { failures: fatal - 1 } }
 
   var budget_left = budget
   loop {
+    invariant not can_lose(present, spare + 1, fatal - 1)
+
     is_fatal = can_destroy(present, spare + 1, fatal, edit budget_left) catch OutOfBudget(_) {
       return Survival { failures: fatal - 1, is_exact: false }
     }
@@ -54,15 +81,33 @@ pub fn survival(fragments: [Racks], needed: Size, budget: Int = search_budget) -
 }
 
 fn distinct(racks: Racks) -> Racks {
+  claim result.all_distinct(rack => rack)
+  claim every rack: Size { result.has(rack) == racks.has(rack) }
+
   var sorted = racks.sorted()
   sorted.dedup()
   sorted
 }
 
 fn heaviest_first(fragments: [Racks]) -> List<Load> {
+  claim are_loads_of(result, fragments)
+
   var by_rack = Map<Size, Load>()
-  for racks in fragments {
-    for rack in racks {
+  for done, racks in fragments {
+    invariant every rack, load in by_rack { load.rack == rack and load.weight >= 0 }
+    invariant every outage: Outage {
+      weight_in(by_rack.values(), outage)
+        == fragments[..done].sum(each => share_in(each, each.size, outage))
+    }
+
+    for at, rack in racks {
+      invariant every key, load in by_rack { load.rack == key and load.weight >= 0 }
+      invariant every outage: Outage {
+        weight_in(by_rack.values(), outage)
+          == fragments[..done].sum(each => share_in(each, each.size, outage))
+            + share_in(racks[..at], racks.size, outage)
+      }
+
       edit load = by_rack.get_or_insert(rack, Load { rack, weight: 0, has_duplicate: false })
       load.weight += whole.ceil_div(racks.size)
       if racks.size > 1 { load.has_duplicate = true }
@@ -75,10 +120,18 @@ fn heaviest_first(fragments: [Racks]) -> List<Load> {
 // Racks that destroy `losses` fragments have all of their weight, so fewer racks than this can't do
 // it. If there are no duplicates, this many can. It's none if all of the racks together can't.
 fn fewest_to_outweigh(loads: [Load], losses: Int) -> Int? {
-  claim if result is some(count) { count >= 1 }
+  proved require losses >= 1
+  claim if result is some(count) {
+    1 <= count <= loads.size
+      and total_weight(loads[..count - 1]) < losses * whole <= total_weight(loads[..count])
+  } else {
+    total_weight(loads) < losses * whole
+  }
 
   var weight = 0
   for at, load in loads {
+    invariant weight == total_weight(loads[..at]) and weight < losses * whole
+
     weight += load.weight
     if weight >= losses * whole { return at + 1 }
   }
@@ -89,14 +142,22 @@ fn fewest_to_outweigh(loads: [Load], losses: Int) -> Int? {
 // Says whether the failure of at most `failures` racks can destroy `losses` of these fragments.
 // The budget also bounds the depth, to a few thousand, as each level has one rack fewer to visit.
 fn can_destroy(fragments: [Racks], losses: Int, failures: Int, edit budget: Int) -> Bool {
+  proved require are_tidy(fragments)
+  claim if succeeds and not result { not can_lose(fragments, losses, failures) }
+
   if losses <= 0 { return true }
 
   var targets = fragments.filter(racks => racks.size <= failures)
+  proof wide_fragments_are_safe(fragments, losses, failures)
   loop {
+    invariant are_tidy(targets)
+    invariant if can_lose(fragments, losses, failures) { can_lose(targets, losses, failures) }
+
     budget -= targets.sum(racks => racks.size)
     if budget < 0 { fail OutOfBudget {} }
 
     loads = heaviest_first(targets)
+    proof too_light(targets, loads, losses, failures)
     fewest = fewest_to_outweigh(loads, losses) else return false
     if fewest > failures { return false }
     chosen = loads.first_where(load => load.has_duplicate) else return true
@@ -104,11 +165,14 @@ fn can_destroy(fragments: [Racks], losses: Int, failures: Int, edit budget: Int)
     // Either the chosen rack fails, or it stays up and protects all that it has.
     remaining = after_failure(targets, chosen.rack)
     destroyed = targets.size - remaining.size
+    proof fails_or_stays_up(targets, remaining, chosen.rack, losses, failures)
     if can_destroy(remaining, losses - destroyed, failures - 1, edit budget) { return true }
     targets.retain(racks => not racks.has(chosen.rack))
   }
 }
 
 fn after_failure(fragments: [Racks], failed: Size) -> List<Racks> {
+  claim result == without_rack(fragments, failed)
+
   fragments.map(racks => racks.filter(rack => rack != failed)).filter(racks => not racks.is_empty())
 }

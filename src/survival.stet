@@ -52,13 +52,22 @@ pub fn survival(fragments: [Racks], needed: Size, budget: Int = search_budget) -
     if outage.racks.size <= result.failures { fragments_left(fragments, outage) >= needed }
   }
 
+  // Nor is it too low, unless it says that it may be: one more failure can be too many.
+  claim if result.is_exact {
+    any outage: Outage {
+      outage.racks.size <= result.failures + 1 and fragments_left(fragments, outage) < needed
+    }
+  }
+
   spare = fragments.count(racks => not racks.is_empty()) - needed
+  prove fragments_left(fragments, Outage { racks: [] }) == spare + needed
   if spare < 0 { return Survival { failures: -1 } }
 
   present = fragments.filter(racks => not racks.is_empty()).map(racks => distinct(racks))
   loads = heaviest_first(present)
   var fatal = fewest_to_outweigh(loads, spare + 1) else panic("the loads cover every fragment")
   proof too_light(present, loads, spare + 1, fatal - 1)
+  proof heavy_enough(present, loads, spare + 1, fatal, fatal)
   prove every outage: Outage {
     fragments_left(fragments, outage) == present.size - destroyed_count(present, outage)
   } by {
@@ -94,6 +103,7 @@ fn heaviest_first(fragments: [Racks]) -> List<Load> {
 
   var by_rack = Map<Size, Load>()
   for done, racks in fragments {
+    invariant by_rack.values().any(load => load.has_duplicate) or are_single(fragments[..done])
     invariant every rack, load in by_rack { load.rack == rack and load.weight >= 0 }
     invariant every outage: Outage {
       weight_in(by_rack.values(), outage)
@@ -101,6 +111,8 @@ fn heaviest_first(fragments: [Racks]) -> List<Load> {
     }
 
     for at, rack in racks {
+      invariant by_rack.values().any(load => load.has_duplicate)
+        or (are_single(fragments[..done]) and (at == 0 or racks.size <= 1))
       invariant every key, load in by_rack { load.rack == key and load.weight >= 0 }
       invariant every outage: Outage {
         weight_in(by_rack.values(), outage)
@@ -143,15 +155,17 @@ fn fewest_to_outweigh(loads: [Load], losses: Int) -> Int? {
 // The budget also bounds the depth, to a few thousand, as each level has one rack fewer to visit.
 fn can_destroy(fragments: [Racks], losses: Int, failures: Int, edit budget: Int) -> Bool {
   proved require are_tidy(fragments)
-  claim if succeeds and not result { not can_lose(fragments, losses, failures) }
+  proved require failures >= 0
+  claim if succeeds { result == can_lose(fragments, losses, failures) }
 
+  prove destroyed_count(fragments, Outage { racks: [] }) >= 0
   if losses <= 0 { return true }
 
   var targets = fragments.filter(racks => racks.size <= failures)
   proof wide_fragments_are_safe(fragments, losses, failures)
   loop {
     invariant are_tidy(targets)
-    invariant if can_lose(fragments, losses, failures) { can_lose(targets, losses, failures) }
+    invariant can_lose(targets, losses, failures) == can_lose(fragments, losses, failures)
 
     budget -= targets.sum(racks => racks.size)
     if budget < 0 { fail OutOfBudget {} }
@@ -160,6 +174,7 @@ fn can_destroy(fragments: [Racks], losses: Int, failures: Int, edit budget: Int)
     proof too_light(targets, loads, losses, failures)
     fewest = fewest_to_outweigh(loads, losses) else return false
     if fewest > failures { return false }
+    proof heavy_enough(targets, loads, losses, fewest, failures)
     chosen = loads.first_where(load => load.has_duplicate) else return true
 
     // Either the chosen rack fails, or it stays up and protects all that it has.

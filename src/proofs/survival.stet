@@ -17,6 +17,10 @@ spec fn are_tidy(fragments: [[Size]]) -> Bool {
   every racks in fragments { racks.size > 0 and racks.all_distinct(rack => rack) }
 }
 
+spec fn are_single(fragments: [Racks]) -> Bool {
+  every racks in fragments { racks.size <= 1 }
+}
+
 spec fn total_weight(loads: [Load]) -> Int { loads.sum(load => load.weight) }
 
 spec fn weight_in(loads: [Load], outage: Outage) -> Int {
@@ -35,9 +39,12 @@ spec fn is_heaviest_first(loads: [Load]) -> Bool {
 }
 
 spec fn are_loads_of(loads: [Load], fragments: [Racks]) -> Bool {
-  is_heaviest_first(loads) and loads.all_distinct(load => load.rack) and every outage: Outage {
-    weight_in(loads, outage) == fragments.sum(racks => share_in(racks, racks.size, outage))
-  }
+  is_heaviest_first(loads)
+    and loads.all_distinct(load => load.rack)
+    and (loads.any(load => load.has_duplicate) or are_single(fragments))
+    and every outage: Outage {
+      weight_in(loads, outage) == fragments.sum(racks => share_in(racks, racks.size, outage))
+    }
 }
 
 // The racks that destroy a fragment carry all of its weight.
@@ -102,6 +109,26 @@ proof fn too_light(fragments: [Racks], loads: [Load], losses: Int, failures: Int
   }
 }
 
+// Without duplicates, the heaviest racks destroy as many fragments as they weigh.
+proof fn heavy_enough(fragments: [Racks], loads: [Load], losses: Int, count: Int, failures: Int) {
+  require are_tidy(fragments), are_loads_of(loads, fragments)
+  require 0 <= count <= min(loads.size, failures), total_weight(loads[..count]) >= losses * whole
+  claim loads.any(load => load.has_duplicate) or can_lose(fragments, losses, failures)
+
+  if are_single(fragments) {
+    outage = Outage { racks: loads[..count].map(load => load.rack) }
+    prove every at in 0..count { outage.racks[at] == loads[at].rack }
+    prove weight_in(loads[..count], outage) == total_weight(loads[..count])
+    prove weight_in(loads[count..], outage) >= 0
+    prove weight_in(loads, outage) >= losses * whole
+    prove every racks in fragments {
+      share_in(racks, racks.size, outage) == if is_destroyed(racks, outage) { whole } else { 0 }
+    }
+
+    prove destroyed_count(fragments, outage) * whole == weight_in(loads, outage)
+  }
+}
+
 // A fragment can't be destroyed by fewer racks than it's in.
 proof fn wide_fragments_are_safe(fragments: [Racks], losses: Int, failures: Int) {
   require are_tidy(fragments)
@@ -153,8 +180,19 @@ proof fn fails_or_stays_up(
   spec elsewhere = fragments.filter(racks => not racks.has(chosen))
   spec losses_left = losses - (fragments.size - remaining.size)
   claim are_tidy(remaining)
-  claim if can_lose(fragments, losses, failures) {
-    can_lose(remaining, losses_left, failures - 1) or can_lose(elsewhere, losses, failures)
+  claim can_lose(fragments, losses, failures)
+    == (can_lose(remaining, losses_left, failures - 1) or can_lose(elsewhere, losses, failures))
+
+  prove every outage: Outage {
+    destroyed_count(elsewhere, outage) <= destroyed_count(fragments, outage)
+  }
+
+  prove every others: Outage {
+    if others.racks.size < failures and destroyed_count(remaining, others) >= losses_left {
+      can_lose(fragments, losses, failures)
+    }
+  } by {
+    losses_after_failure(fragments, chosen, others, Outage { racks: others.racks + [chosen] })
   }
 
   prove every outage: Outage {

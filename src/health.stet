@@ -193,6 +193,41 @@ spec fn trusts_listed_homes(fragment: Fragment, homes: [Home]) -> Bool {
 
 spec fn listed(nodes: [Node], home: Home) -> Moment? { nodes.get(home.node)?.listed }
 
+// That node's copy of that fragment counts toward `survives`. It was listed and hasn't moved, or
+// it's too new for the listing of an object that shows no sign of an overwrite.
+pub spec fn is_counted(
+  entry: Entry,
+  sightings: [Sighting],
+  nodes: [Node],
+  timing: Timing,
+  index: Int,
+  node: Int,
+) -> Bool {
+  was_seen(entry, sightings, index, node, timing.skew)
+    or (not has_newer_write(entry, sightings, timing)
+      and 0 <= index < entry.fragments.size
+      and any home in entry.fragments[index] {
+        home.node == node and is_too_new(home, nodes, timing.skew)
+      })
+}
+
+// That copy counts toward `at_best`. It was listed, or it's cataloged and isn't shown to be
+// missing.
+pub spec fn may_exist(
+  entry: Entry,
+  sightings: [Sighting],
+  nodes: [Node],
+  timing: Timing,
+  index: Int,
+  node: Int,
+) -> Bool {
+  (any sighting in sightings { sighting.node == node and is_copy_of(sighting, entry, index) })
+    or (0 <= index < entry.fragments.size and any home in entry.fragments[index] {
+      home.node == node
+        and (has_newer_write(entry, sightings, timing) or not is_due(home, nodes, timing.skew))
+    })
+}
+
 // Sorts one fragment's homes by what their nodes' listings show.
 fn judge_fragment(
   homes: [Home],
@@ -206,6 +241,13 @@ fn judge_fragment(
   claim presumes_only_late(result, homes, nodes, skew)
   claim trusts_listed_homes(result, homes)
   claim explains_unlisted(result, homes, nodes, skew, is_overwritten)
+  claim every node: NodeId {
+    (result.too_new.has(node) or result.unknown.has(node))
+      == (not found.seen.has(node) and any home in homes {
+        home.node == node and (is_overwritten or not is_due(home, nodes, skew))
+      })
+  }
+
   claim if is_overwritten {
     spares_overwritten(result, homes)
   } else {
@@ -267,6 +309,23 @@ pub fn judge_fragments(
       spares_overwritten(result[index], homes)
     } else {
       result[index].is_lost() == is_shown_lost(result[index], homes, nodes, timing.skew)
+    }
+  }
+
+  claim every index, fragment in result {
+    every node: NodeId {
+      (fragment.seen.has(node) or fragment.too_new.has(node))
+        == is_counted(entry, sightings, nodes, timing, index, node)
+    }
+  }
+
+  claim every index, fragment in result {
+    every node: NodeId {
+      (fragment.seen.has(node)
+          or fragment.too_new.has(node)
+          or fragment.unknown.has(node)
+          or fragment.possibly_moved.has(node))
+        == may_exist(entry, sightings, nodes, timing, index, node)
     }
   }
 

@@ -1,7 +1,7 @@
 // Whether an object needs repair, and how urgently.
 import ./cluster { Entry, Node, NodeId, Sighting, Timing }
 import ./health { Fragment }
-import ./survival { Racks, Survival, survival }
+import ./survival { Outage, Racks, Survival, fragments_left, is_destroyed, survival }
 
 // An object's place in the queue. The fields are compared in order, and the lowest comes first.
 pub data Rank {
@@ -42,7 +42,41 @@ pub spec fn lacks_copy(entry: Entry, sightings: [Sighting], nodes: [Node], skew:
   }
 }
 
-fn racks_of(ids: [NodeId], nodes: [Node]) -> Racks { ids.map(id => nodes[id].rack) }
+// How many different fragments have a copy that counts, on a node outside the failed racks.
+spec fn surely_left(
+  entry: Entry,
+  sightings: [Sighting],
+  nodes: [Node],
+  timing: Timing,
+  outage: Outage,
+) -> Int {
+  range_list(0, entry.fragments.size).count(index => any id, node in nodes {
+    health.is_counted(entry, sightings, nodes, timing, index, id)
+      and not outage.racks.has(node.rack)
+  })
+}
+
+// The same, if every unknown copy exists.
+spec fn possibly_left(
+  entry: Entry,
+  sightings: [Sighting],
+  nodes: [Node],
+  timing: Timing,
+  outage: Outage,
+) -> Int {
+  range_list(0, entry.fragments.size).count(index => any id, node in nodes {
+    health.may_exist(entry, sightings, nodes, timing, index, id) and not outage.racks.has(node.rack)
+  })
+}
+
+fn racks_of(ids: [NodeId], nodes: [Node]) -> Racks {
+  claim every outage: Outage {
+    is_destroyed(result, outage)
+      == every id, node in nodes { not ids.has(id) or outage.racks.has(node.rack) }
+  }
+
+  ids.map(id => nodes[id].rack)
+}
 
 pub fn assess(entry: Entry, sightings: [Sighting], nodes: [Node], timing: Timing) -> Assessment {
   claim result.fragments == health.judge_fragments(entry, sightings, nodes, timing)
@@ -55,6 +89,34 @@ pub fn assess(entry: Entry, sightings: [Sighting], nodes: [Node], timing: Timing
   // It's only said to be beyond repair if too many are lost. Unknown ones don't count as lost.
   claim (result.rank.at_best >= 0)
     == (result.fragments.count(fragment => not fragment.is_lost()) >= entry.needed)
+
+  // Whichever racks fail, up to as many as it's said to survive, it can still be rebuilt.
+  claim every outage: Outage {
+    if outage.racks.size <= result.rank.survives {
+      surely_left(entry, sightings, nodes, timing, outage) >= entry.needed
+    }
+  }
+
+  claim every outage: Outage {
+    if outage.racks.size <= result.rank.at_best {
+      possibly_left(entry, sightings, nodes, timing, outage) >= entry.needed
+    }
+  }
+
+  // Unless it's marked as a lower bound, neither number could be any higher.
+  claim if result.is_exact {
+    any outage: Outage {
+      outage.racks.size <= result.rank.survives + 1
+        and surely_left(entry, sightings, nodes, timing, outage) < entry.needed
+    }
+  }
+
+  claim if result.is_exact {
+    any outage: Outage {
+      outage.racks.size <= result.rank.at_best + 1
+        and possibly_left(entry, sightings, nodes, timing, outage) < entry.needed
+    }
+  }
 
   // An object with a missing copy, or one on a silent node, is queued whatever the target is.
   claim if lacks_copy(entry, sightings, nodes, timing.skew) {
@@ -82,8 +144,36 @@ pub fn assess(entry: Entry, sightings: [Sighting], nodes: [Node], timing: Timing
   }
 
   available = fragments.map(fragment => racks_of(fragment.seen + fragment.too_new, nodes))
+  prove every outage: Outage {
+    fragments_left(available, outage) == surely_left(entry, sightings, nodes, timing, outage)
+  } by {
+    prove every index, racks in available {
+      not is_destroyed(racks, outage) == any id, node in nodes {
+        health.is_counted(entry, sightings, nodes, timing, index, id)
+          and not outage.racks.has(node.rack)
+      }
+    }
+  }
+
+  prove every outage: Outage {
+    surely_left(entry, sightings, nodes, timing, outage)
+      <= possibly_left(entry, sightings, nodes, timing, outage)
+  }
+
   worst = survival(available, entry.needed)
   best = if fragments.all(fragment => fragment.unknown_count() == 0) {
+    prove every index in 0..fragments.size {
+      every id in 0..nodes.size {
+        health.is_counted(entry, sightings, nodes, timing, index, id)
+          == health.may_exist(entry, sightings, nodes, timing, index, id)
+      }
+    }
+
+    prove every outage: Outage {
+      surely_left(entry, sightings, nodes, timing, outage)
+        == possibly_left(entry, sightings, nodes, timing, outage)
+    }
+
     worst
   } else {
     possible = fragments.map(fragment => {
@@ -92,6 +182,17 @@ pub fn assess(entry: Entry, sightings: [Sighting], nodes: [Node], timing: Timing
 
     prove possible.count(racks => not racks.is_empty())
       == fragments.count(fragment => not fragment.is_lost())
+
+    prove every outage: Outage {
+      fragments_left(possible, outage) == possibly_left(entry, sightings, nodes, timing, outage)
+    } by {
+      prove every index, racks in possible {
+        not is_destroyed(racks, outage) == any id, node in nodes {
+          health.may_exist(entry, sightings, nodes, timing, index, id)
+            and not outage.racks.has(node.rack)
+        }
+      }
+    }
 
     survival(possible, entry.needed)
   }

@@ -55,3 +55,39 @@ test "matches trying every set of racks, and errs low when it gives up" (seed: u
     expect hurried.failures == expected or (not hurried.is_exact and hurried.failures < expected)
   }
 }
+
+// Tries every set of fragments instead, so there can be any number of racks.
+fn slow_survival_by_fragments(fragments: [Racks], needed: Int) -> Int {
+  var fewest_fatal = Int.max_value()
+  for destroyed in 0..(1 << fragments.size) {
+    if fragments.size - Int(u8(destroyed).count_ones()) >= needed { continue }
+    var failed = Set<Size>()
+    for index, racks in fragments {
+      if ((destroyed >> index) & 1) == 1 { failed.extend(racks) }
+    }
+
+    fewest_fatal = min(fewest_fatal, failed.size)
+  }
+
+  fewest_fatal - 1
+}
+
+test "matches trying every set of fragments, in up to 100 racks" (seed: u64) {
+  var rng = random.new(seed)
+  racks = 8 + rng.below(93)
+
+  // One fragment may be in more than 16 racks, and then its weight doesn't split evenly.
+  fragments = List<Racks>.filled_by(1 + rng.below(8), index => {
+    Racks.filled_by(rng.below(if index == 0 { 24 } else { 4 }), _ => rng.below(racks))
+  })
+
+  needed = 1 + rng.below(fragments.size)
+  expected = slow_survival_by_fragments(fragments, needed)
+  found = survival(fragments, needed, budget: 20_000)
+  expect found.failures == expected or (not found.is_exact and found.failures < expected)
+}
+
+test "a fragment's weight needn't split evenly among its racks" {
+  copies = each(17, 19, 23)
+  expect survival([Racks.filled_by(copies, rack => rack)], 1) == Survival { failures: copies - 1 }
+}

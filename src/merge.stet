@@ -17,7 +17,6 @@ pub unique type Merge {
   pub readonly answers: List<Answer> = [],
   roster: Roster,
   catalog: RecordFile,
-  has_entry: Bool = false,
   cursors: List<Cursor> = [],
   // The positions in `cursors` of the listings that haven't ended, with the least name on top.
   waiting: Heap<Size> = Heap(),
@@ -72,11 +71,8 @@ fn unfinished(catalog: RecordFile) -> BadInput {
 }
 
 fn Merge.advance_catalog(edit self) {
-  @has_entry = match @catalog.advance() {
-    :at_record => true
-    :finished => false
-    :cut_short => fail unfinished(@catalog)
-  }
+  @catalog.advance()
+  if @catalog.position == :cut_short { fail unfinished(@catalog) }
 }
 
 fn Merge.open_listing(edit self, node: NodeId, folder: Path) -> Answer {
@@ -88,13 +84,11 @@ fn Merge.open_listing(edit self, node: NodeId, folder: Path) -> Answer {
 
   if not file.next_whole_line() { return :silent }
   began = formats.parse_listing_header(file.line(), name) catch e { fail file.error(e.message) }
-  match file.advance() {
-    :cut_short => return :silent
-    :finished => {}
-    :at_record => {
-      @cursors.push(Cursor { node, began, file })
-      @waiting.push(@cursors.size - 1, (a, b) => comes_first(@cursors[a], @cursors[b]))
-    }
+  file.advance()
+  if file.position == :cut_short { return :silent }
+  if file.is_at_record() {
+    @cursors.push(Cursor { node, began, file })
+    @waiting.push(@cursors.size - 1, (a, b) => comes_first(@cursors[a], @cursors[b]))
   }
 
   @roster.nodes[node].listed = began
@@ -111,7 +105,7 @@ pub fn Merge.nodes(self) -> [Node] { @roster.nodes }
 fn Merge.least_listed_name(self) -> [u8]? { @cursors[try @waiting.peek()].file.name }
 
 fn Merge.least_name(self) -> [u8]? {
-  if not @has_entry { return @least_listed_name() }
+  if not @catalog.is_at_record() { return @least_listed_name() }
   if @least_listed_name() is some(listed) and listed < @catalog.name[..] {
     listed
   } else {
@@ -123,7 +117,12 @@ fn Merge.least_name(self) -> [u8]? {
 // bad.
 pub fn Merge.next(edit self) -> Object? {
   name = copy try @least_name()
-  entry: Entry? = if @has_entry and @catalog.name == name { @take_entry(name) } else { none }
+  entry: Entry? = if @catalog.is_at_record() and @catalog.name == name {
+    @take_entry(name)
+  } else {
+    none
+  }
+
   var sightings = List<Sighting>()
   while @least_listed_name() is some(listed) and listed == name { sightings.push(@take_sighting()) }
 
@@ -133,7 +132,7 @@ pub fn Merge.next(edit self) -> Object? {
 fn Merge.take_entry(edit self, name: [u8]) -> Entry {
   entry = formats.parse_entry(@catalog.line(), @roster) catch e { fail @catalog.error(e.message) }
   @advance_catalog()
-  if @has_entry and @catalog.name == name {
+  if @catalog.is_at_record() and @catalog.name == name {
     fail @catalog.error("the object {formats.quoted(name)} appears twice")
   }
 
@@ -147,7 +146,8 @@ fn Merge.take_sighting(edit self) -> Sighting {
     fail cursor.file.error(e.message)
   }
 
-  position = cursor.file.advance()
+  cursor.file.advance()
+  position = cursor.file.position
   if position == :cut_short {
     // The node may have more of this object too, so it's silent from here on.
     @roster.nodes[cursor.node].listed = none

@@ -8,7 +8,8 @@ fn scan(contents: Str) -> Text {
   var file = RecordFile.open("f"), seen = ""
   expect file.next_whole_line() and file.line() == "header"
   loop {
-    position = file.advance()
+    file.advance()
+    position = file.position else panic("advance sets the position")
     if position != :at_record { return seen + position.name }
     seen.add("{file.name.utf8_lossy()} ")
   }

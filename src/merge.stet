@@ -8,8 +8,12 @@ const listing_suffix = ".list"
 
 pub type Answer = complete | silent | stopped_early
 
-// A listing that has a record waiting to be merged.
+// The listing of a node that answered.
 unique type Cursor { node: NodeId, began: Moment, file: RecordFile }
+
+// A listing's position in `cursors`, and the name of its current record. With a name of its own,
+// an item keeps its place in the heap while its file moves on.
+data Waiting { name: List<u8>, at: Size }
 
 pub unique type Merge {
   pub readonly dump_began: Moment,
@@ -18,15 +22,57 @@ pub unique type Merge {
   roster: Roster,
   catalog: RecordFile,
   cursors: List<Cursor> = [],
-  // The positions in `cursors` of the listings that haven't ended, with the least name on top.
-  waiting: Heap<Size> = Heap(),
+  // The listings that haven't ended, with the least name on top.
+  waiting: Heap<Waiting> = Heap(),
+}
+
+// The heap has each listing that's at a record, once and under that record's name.
+spec fn is_heap_of(waiting: [Waiting], cursors: [Cursor]) -> Bool {
+  is_heap(waiting, (a, b) => comes_first(a, b))
+    and waiting.all_distinct(item => item.at)
+    and (every item in waiting {
+      item.at < cursors.size
+        and cursors[item.at].file.is_at_record()
+        and cursors[item.at].file.name == item.name
+    })
+    and every at, cursor in cursors {
+      if cursor.file.is_at_record() {
+        any item in waiting { item.at == at }
+      }
+    }
+}
+
+// A node counts as listed just while it has a listing that hasn't been cut short.
+spec fn marks_silent_nodes(nodes: [Node], cursors: [Cursor]) -> Bool {
+  cursors.all_distinct(cursor => cursor.node)
+    and (every cursor in cursors {
+      cursor.node < nodes.size
+        and cursor.file.position is some(position)
+        and nodes[cursor.node].listed == if position == :cut_short { none } else { cursor.began }
+    })
+    and every id, node in nodes {
+      node.listed is none or any cursor in cursors { cursor.node == id }
+    }
+}
+
+// This holds from when a merge is opened until one of its calls fails.
+pub spec fn Merge.is_in_step(self) -> Bool {
+  @catalog.position is some(:at_record | :finished)
+    and is_heap_of(@waiting.items(), @cursors)
+    and marks_silent_nodes(@roster.nodes, @cursors)
 }
 
 fn read_roster(path: Path) -> Roster {
+  claim if succeeds {
+    every node in result.nodes { node.listed is none }
+  }
+
   reader = io.reader(path)
   file_name = reader.name
   var roster = Roster.new(), line_number = 0
   reader.each_line(line => {
+    invariant every node in roster.nodes { node.listed is none }
+
     line_number += 1
     if not line.is_empty() {
       roster.add(line) catch Malformed(e) { fail bad_line(file_name, line_number, e.message) }
@@ -46,6 +92,8 @@ fn refuse_unknown_listings(folder: Path, roster: Roster) {
 }
 
 pub fn Merge.open(catalog_path: Path, nodes_path: Path, listings: Path) -> Merge {
+  claim if succeeds { result.is_in_step() }
+
   roster = read_roster(nodes_path)
   refuse_unknown_listings(listings, roster)
 
@@ -58,6 +106,8 @@ pub fn Merge.open(catalog_path: Path, nodes_path: Path, listings: Path) -> Merge
   var merge = Merge { dump_began, roster, catalog }
   merge.advance_catalog()
   for node in 0..merge.roster.nodes.size {
+    invariant merge.is_in_step() and every cursor in merge.cursors { cursor.node < node }
+
     answer = merge.open_listing(node, listings)
     merge.answers.push(answer)
   }
@@ -76,6 +126,11 @@ fn Merge.advance_catalog(edit self) {
 }
 
 fn Merge.open_listing(edit self, node: NodeId, folder: Path) -> Answer {
+  proved require @is_in_step() and every cursor in @cursors { cursor.node < node }
+  claim if succeeds {
+    @is_in_step() and every cursor in @cursors { cursor.node <= node }
+  }
+
   name = @roster.nodes[node].name
   file_name = name + listing_suffix
   var file = RecordFile.open("{folder}/{file_name}") catch io.Error { reason: :missing, .. } {
@@ -87,22 +142,20 @@ fn Merge.open_listing(edit self, node: NodeId, folder: Path) -> Answer {
   file.advance()
   if file.position == :cut_short { return :silent }
   if file.is_at_record() {
-    @cursors.push(Cursor { node, began, file })
-    @waiting.push(@cursors.size - 1, (a, b) => comes_first(@cursors[a], @cursors[b]))
+    @waiting.push(Waiting { name: file.name, at: @cursors.size }, (a, b) => comes_first(a, b))
   }
 
+  @cursors.push(Cursor { node, began, file })
   @roster.nodes[node].listed = began
   :complete
 }
 
-fn comes_first(a: Cursor, b: Cursor) -> Bool {
-  (a.file.name[..], a.node) < (b.file.name[..], b.node)
-}
+fn comes_first(a: Waiting, b: Waiting) -> Bool { (a.name[..], a.at) < (b.name[..], b.at) }
 
 // The nodes, as they stand for the object that `next` returned last.
 pub fn Merge.nodes(self) -> [Node] { @roster.nodes }
 
-fn Merge.least_listed_name(self) -> [u8]? { @cursors[try @waiting.peek()].file.name }
+fn Merge.least_listed_name(self) -> [u8]? { (try @waiting.peek()).name }
 
 fn Merge.least_name(self) -> [u8]? {
   if not @catalog.is_at_record() { return @least_listed_name() }
@@ -116,6 +169,9 @@ fn Merge.least_name(self) -> [u8]? {
 // Returns the next object by name. Until it has returned none, the input may yet turn out to be
 // bad.
 pub fn Merge.next(edit self) -> Object? {
+  proved require @is_in_step()
+  claim if succeeds { @is_in_step() }
+
   name = copy try @least_name()
   entry: Entry? = if @catalog.is_at_record() and @catalog.name == name {
     @take_entry(name)
@@ -124,7 +180,11 @@ pub fn Merge.next(edit self) -> Object? {
   }
 
   var sightings = List<Sighting>()
-  while @least_listed_name() is some(listed) and listed == name { sightings.push(@take_sighting()) }
+  while @least_listed_name() is some(listed) and listed == name {
+    invariant @is_in_step()
+
+    sightings.push(@take_sighting())
+  }
 
   Object { name, entry, sightings }
 }
@@ -140,7 +200,10 @@ fn Merge.take_entry(edit self, name: [u8]) -> Entry {
 }
 
 fn Merge.take_sighting(edit self) -> Sighting {
-  at = @waiting.peek() else panic("a listing is waiting")
+  proved require @is_in_step()
+  claim if succeeds { @is_in_step() }
+
+  at = @waiting.peek()?.at else panic("a listing is waiting")
   edit cursor = @cursors[at]
   sighting = formats.parse_sighting(cursor.file.line(), cursor.node, cursor.began) catch e {
     fail cursor.file.error(e.message)
@@ -155,9 +218,9 @@ fn Merge.take_sighting(edit self) -> Sighting {
   }
 
   if position == :at_record {
-    @waiting.replace_first(at, (a, b) => comes_first(@cursors[a], @cursors[b]))
+    @waiting.replace_first(Waiting { name: cursor.file.name, at }, (a, b) => comes_first(a, b))
   } else {
-    @waiting.pop((a, b) => comes_first(@cursors[a], @cursors[b]))
+    @waiting.pop((a, b) => comes_first(a, b))
   }
 
   sighting

@@ -15,6 +15,8 @@ pub fn reconcile(
   edit queue: RepairQueue,
   write_abandoned: fn([u8]) fails io.Error,
 ) -> Summary {
+  proved require merge.is_in_step()
+
   // No line of the abandoned list is for a copy that's newer than the dump, or that's current.
   claim before report.abandoned_line(object, sighting, _) {
     sighting.written < timing.dump_began and sighting.generation != object.entry?.generation
@@ -22,6 +24,8 @@ pub fn reconcile(
 
   var summary = Summary(timing.dump_began, merge.nodes())
   while merge.next() is some(object) {
+    invariant merge.is_in_step()
+
     nodes = merge.nodes()
     copies = abandoned.abandoned_copies(object, timing)
     for sighting in copies {

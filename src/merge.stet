@@ -2,7 +2,7 @@
 import io
 import ./cluster { Entry, Node, NodeId, Object, Sighting }
 import ./formats { Malformed, Roster }
-import ./records { BadInput, RecordFile, bad_line }
+import ./records { BadInput, Record, RecordFile, bad_line }
 
 const listing_suffix = ".list"
 
@@ -24,6 +24,8 @@ pub unique type Merge {
   cursors: List<Cursor> = [],
   // The listings that haven't ended, with the least name on top.
   waiting: Heap<Waiting> = Heap(),
+  // The name of the object that `next` returned last.
+  latest: ProofOnly<List<u8>?> = proof_only(none),
 }
 
 // The heap has each listing that's at a record, once and under that record's name.
@@ -55,11 +57,56 @@ spec fn marks_silent_nodes(nodes: [Node], cursors: [Cursor]) -> Bool {
     }
 }
 
-// This holds from when a merge is opened until one of its calls fails.
-pub spec fn Merge.is_in_step(self) -> Bool {
+spec fn Merge.is_consistent(self) -> Bool {
   @catalog.position is some(:at_record | :finished)
     and is_heap_of(@waiting.items(), @cursors)
     and marks_silent_nodes(@roster.nodes, @cursors)
+}
+
+spec fn is_up_to(name: [u8], latest: [u8]?) -> Bool { latest is some(limit) and name <= limit }
+
+// The file has passed all of its records up to that name, and no others.
+spec fn has_just_passed(file: RecordFile, latest: [u8]?) -> Bool {
+  (every record in file.passed { is_up_to(record.name, latest) })
+    and not (file.is_at_record() and is_up_to(file.name, latest))
+}
+
+// This holds from when a merge is opened until one of its calls fails.
+pub spec fn Merge.is_in_step(self) -> Bool {
+  @is_consistent()
+    and has_just_passed(@catalog, @latest)
+    and every cursor in @cursors { has_just_passed(cursor.file, @latest) }
+}
+
+// The sighting is what that record of the listing says.
+spec fn is_read_from(sighting: Sighting, record: Record, node: NodeId, began: Moment) -> Bool {
+  opaque
+
+  formats.parse_sighting(record.line, node, began) returns parsed and parsed == sighting
+}
+
+spec fn is_entry_of(entry: Entry?, record: Record, roster: Roster) -> Bool {
+  opaque
+
+  formats.parse_entry(record.line, roster) returns parsed and entry == parsed
+}
+
+// Each record that the listing passed since `latest` has this name, and is among the sightings.
+spec fn is_gathered(cursor: Cursor, latest: [u8]?, name: [u8], sightings: [Sighting]) -> Bool {
+  every record in cursor.file.passed {
+    is_up_to(record.name, latest)
+      or (record.name == name
+        and any sighting in sightings { is_read_from(sighting, record, cursor.node, cursor.began) })
+  }
+}
+
+// Some listing has a record of this sighting, under this name.
+spec fn was_listed(sighting: Sighting, name: [u8], cursors: [Cursor]) -> Bool {
+  any cursor in cursors {
+    any record in cursor.file.passed {
+      record.name == name and is_read_from(sighting, record, cursor.node, cursor.began)
+    }
+  }
 }
 
 fn read_roster(path: Path) -> Roster {
@@ -106,6 +153,7 @@ pub fn Merge.open(catalog_path: Path, nodes_path: Path, listings: Path) -> Merge
   var merge = Merge { dump_began, roster, catalog }
   merge.advance_catalog()
   for node in 0..merge.roster.nodes.size {
+    invariant merge.latest is none
     invariant merge.is_in_step() and every cursor in merge.cursors { cursor.node < node }
 
     answer = merge.open_listing(node, listings)
@@ -126,7 +174,9 @@ fn Merge.advance_catalog(edit self) {
 }
 
 fn Merge.open_listing(edit self, node: NodeId, folder: Path) -> Answer {
+  proved require @latest is none
   proved require @is_in_step() and every cursor in @cursors { cursor.node < node }
+  claim @latest is none
   claim if succeeds {
     @is_in_step() and every cursor in @cursors { cursor.node <= node }
   }
@@ -152,12 +202,26 @@ fn Merge.open_listing(edit self, node: NodeId, folder: Path) -> Answer {
 
 fn comes_first(a: Waiting, b: Waiting) -> Bool { (a.name[..], a.at) < (b.name[..], b.at) }
 
+pub spec fn Merge.is_finished(self) -> Bool {
+  @catalog.position == :finished and every cursor in @cursors { not cursor.file.is_at_record() }
+}
+
 // The nodes, as they stand for the object that `next` returned last.
 pub fn Merge.nodes(self) -> [Node] { @roster.nodes }
 
-fn Merge.least_listed_name(self) -> [u8]? { (try @waiting.peek()).name }
+fn Merge.least_listed_name(self) -> [u8]? {
+  proved require @is_consistent()
+  claim every cursor in @cursors {
+    if cursor.file.is_at_record() { result is some(least) and least <= cursor.file.name }
+  }
+
+  proof heap_root_is_minimum(@waiting.items(), (a, b) => comes_first(a, b))
+  (try @waiting.peek()).name
+}
 
 fn Merge.least_name(self) -> [u8]? {
+  proved require @is_consistent()
+
   if not @catalog.is_at_record() { return @least_listed_name() }
   if @least_listed_name() is some(listed) and listed < @catalog.name[..] {
     listed
@@ -170,7 +234,50 @@ fn Merge.least_name(self) -> [u8]? {
 // bad.
 pub fn Merge.next(edit self) -> Object? {
   proved require @is_in_step()
+  claim never uses RecordFile.next_whole_line except [RecordFile.advance]
+
+  // Objects come once each, in order. Every file has then passed all of its records of this one.
   claim if succeeds { @is_in_step() }
+  claim if succeeds and result is some(object) {
+    @latest == object.name and not is_up_to(object.name, old @latest)
+  }
+
+  // An object has the entry that the catalog has under its name, if any. No entry is skipped.
+  claim if succeeds and result is some(object) {
+    every record in @catalog.passed {
+      is_up_to(record.name, old @latest)
+        or (record.name == object.name and is_entry_of(object.entry, record, old @roster))
+    }
+  }
+
+  claim if succeeds and result is some(object) and object.entry is not none {
+    any record in @catalog.passed { record.name == object.name }
+  }
+
+  // It has every copy that's listed under its name, and no others. No copy is skipped.
+  claim if succeeds and result is some(object) {
+    every cursor in @cursors {
+      is_gathered(cursor, old @latest, object.name, object.sightings)
+    }
+  }
+
+  claim if succeeds and result is some(object) {
+    every sighting in object.sightings { was_listed(sighting, object.name, @cursors) }
+  }
+
+  // A node is silent just when it has no listing that's finished or has got past this object.
+  claim if succeeds and result is some(object) {
+    every id, node in @roster.nodes {
+      (node.listed is not none) == any cursor in @cursors {
+        cursor.node == id
+          and (cursor.file.position == :finished
+            or (cursor.file.is_at_record() and cursor.file.name > object.name))
+      }
+    }
+  }
+
+  // It only runs out when every file has, and the catalog has closed with its end line.
+  claim if succeeds and result is none { @is_finished() and @latest == old @latest }
 
   name = copy try @least_name()
   entry: Entry? = if @catalog.is_at_record() and @catalog.name == name {
@@ -179,14 +286,44 @@ pub fn Merge.next(edit self) -> Object? {
     none
   }
 
+  sightings = @take_sightings(name)
+  @latest = proof_only(name)
+  Object { name, entry, sightings }
+}
+
+fn Merge.take_sightings(edit self, name: [u8]) -> List<Sighting> {
+  proved require @is_consistent() and not is_up_to(name, @latest)
+  proved require every cursor in @cursors {
+    has_just_passed(cursor.file, @latest)
+      and if cursor.file.is_at_record() { cursor.file.name >= name }
+  }
+
+  claim identical(@catalog, old @catalog) and @latest == old @latest
+  claim if succeeds { @is_consistent() }
+  claim if succeeds {
+    every cursor in @cursors {
+      has_just_passed(cursor.file, name) and is_gathered(cursor, @latest, name, result)
+    }
+  }
+
+  claim if succeeds {
+    every sighting in result { was_listed(sighting, name, @cursors) }
+  }
+
   var sightings = List<Sighting>()
   while @least_listed_name() is some(listed) and listed == name {
-    invariant @is_in_step()
+    invariant @is_consistent()
+    invariant every cursor in @cursors {
+      if cursor.file.is_at_record() { cursor.file.name >= name }
+    }
+
+    invariant every cursor in @cursors { is_gathered(cursor, @latest, name, sightings) }
+    invariant every sighting in sightings { was_listed(sighting, name, @cursors) }
 
     sightings.push(@take_sighting())
   }
 
-  Object { name, entry, sightings }
+  sightings
 }
 
 fn Merge.take_entry(edit self, name: [u8]) -> Entry {
@@ -199,9 +336,25 @@ fn Merge.take_entry(edit self, name: [u8]) -> Entry {
   entry
 }
 
+spec fn has_taken(was: Cursor, now: Cursor, sighting: Sighting) -> Bool {
+  record = Record { name: was.file.name, line: was.file.line() }
+  (now.node, now.began) == (was.node, was.began)
+    and now.file.passed == was.file.passed + [record]
+    and now.file.name >= was.file.name
+    and is_read_from(sighting, record, was.node, was.began)
+}
+
 fn Merge.take_sighting(edit self) -> Sighting {
-  proved require @is_in_step()
-  claim if succeeds { @is_in_step() }
+  proved require @is_consistent() and not @waiting.is_empty()
+  claim if succeeds { @is_consistent() and @cursors.size == old @cursors.size }
+
+  // The listing on top of the heap moves on by one record, and the others stay where they are.
+  spec top = old @waiting.items()[0].at
+  claim if succeeds {
+    every at, was in old @cursors {
+      if at == top { has_taken(was, @cursors[at], result) } else { identical(@cursors[at], was) }
+    }
+  }
 
   at = @waiting.peek()?.at else panic("a listing is waiting")
   edit cursor = @cursors[at]

@@ -18,7 +18,7 @@ spec fn was_in_place(entry: Entry, sightings: [Sighting], index: Int, skew: Dura
 
 // Enough different fragments of the entry's own generation were listed to rebuild it, leaving out
 // the copies that may have been moved.
-spec fn was_seen_whole(entry: Entry, sightings: [Sighting], skew: Duration) -> Bool {
+pub spec fn was_seen_whole(entry: Entry, sightings: [Sighting], skew: Duration) -> Bool {
   range_list(0, entry.fragments.size).count(index => was_in_place(entry, sightings, index, skew))
     >= entry.needed
 }

@@ -26,7 +26,28 @@ Options is cli.Cli { listings as "--listings FOLDER", out as "--out FOLDER" }
 
 type OutputIsInput {}
 
+// A report is only written by a save, which leaves the old file unless all of the new one is there.
+claim never uses files except [
+  files.read,
+  io.save_with,
+  io.make_folders,
+  io.lock,
+  file_changes.remove_temps,
+  RepairQueue.new,
+  RepairQueue.add,
+]
+
 fn run(options: Options) {
+  // The rules get the dump's own time, and the user's margins and target.
+  claim before reconcile(merge, timing, target, _, _) {
+    (timing.dump_began, timing.grace, timing.skew, target)
+      == (merge.dump_began, options.grace, options.skew, options.target)
+  }
+
+  // The queue isn't saved, and the run doesn't succeed, unless all of the input has been read.
+  claim before save_queue(_, _) { reconcile returned _ }
+  claim if succeeds { reconcile returned _ and save_queue returned _ }
+
   out = options.out.path()
   repairs_path: Path = "{out}/repairs.tsv"
   abandoned_path: Path = "{out}/abandoned.tsv"

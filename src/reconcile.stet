@@ -3,7 +3,7 @@ import io
 import ./abandoned
 import ./cluster { Timing }
 import ./merge { Merge }
-import ./repair_queue { RepairQueue }
+import ./repair_queue { Queued, RepairQueue }
 import ./repairs
 import ./report
 import ./summary { Summary }
@@ -21,6 +21,40 @@ pub fn reconcile(
   claim before report.abandoned_line(object, sighting, _) {
     sighting.written < timing.dump_began and sighting.generation != object.entry?.generation
   }
+
+  // Each is for a copy of the object just merged, whose current generation was seen whole.
+  claim before report.abandoned_line(object, sighting, _) {
+    last Merge.next returned some(merged)
+      and merged == object
+      and object.sightings.has(sighting)
+      and if object.entry is some(entry) {
+        abandoned.was_seen_whole(entry, object.sightings, timing.skew)
+      }
+  }
+
+  // Every object that needs repair is queued, judged by the nodes as the merge had them then.
+  claim if succeeds {
+    every Merge.next(merged) returned next {
+      if next is some(object)
+          and object.entry is some(entry)
+          and repairs.assess(entry, object.sightings, merged.nodes(), timing) returns assessment
+          and assessment.needs_repair(target)
+          and report.repair_line(object.name, entry, assessment, merged.nodes()) returns line {
+        queue.added.has(Queued { rank: assessment.rank, line })
+      }
+    }
+  }
+
+  // No other is, and a line is queued under the rank that it shows.
+  claim before RepairQueue.add(_, rank, line) {
+    last report.repair_line(_, _, assessment, _) returned made
+      and made == line
+      and rank == assessment.rank
+      and assessment.needs_repair(target)
+  }
+
+  // It only succeeds if all of the input was read, and none of it was refused.
+  claim if succeeds { merge.is_finished() and Merge.next never failed }
 
   var summary = Summary(timing.dump_began, merge.nodes())
   while merge.next() is some(object) {

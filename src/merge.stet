@@ -57,6 +57,12 @@ spec fn marks_silent_nodes(nodes: [Node], cursors: [Cursor]) -> Bool {
     }
 }
 
+// They have the same names and racks, and the same listing times unless they've gone silent.
+spec fn are_same_nodes(now: [Node], before: [Node]) -> Bool {
+  now.size == before.size
+    and every id, was in before { now[id] == was or now[id] == Node { ..was, listed: none } }
+}
+
 spec fn Merge.is_consistent(self) -> Bool {
   @catalog.position is some(:at_record | :finished)
     and is_heap_of(@waiting.items(), @cursors)
@@ -267,7 +273,7 @@ pub fn Merge.next(edit self) -> Object? {
 
   // A node is silent just when it has no listing that's finished or has got past this object.
   claim if succeeds and result is some(object) {
-    every id, node in @roster.nodes {
+    every id, node in @nodes() {
       (node.listed is not none) == any cursor in @cursors {
         cursor.node == id
           and (cursor.file.position == :finished
@@ -275,6 +281,9 @@ pub fn Merge.next(edit self) -> Object? {
       }
     }
   }
+
+  // Nothing else about a node changes.
+  claim if succeeds { are_same_nodes(@nodes(), (old self).nodes()) }
 
   // It only runs out when every file has, and the catalog has closed with its end line.
   claim if succeeds and result is none { @is_finished() and @latest == old @latest }
@@ -299,7 +308,10 @@ fn Merge.take_sightings(edit self, name: [u8]) -> List<Sighting> {
   }
 
   claim identical(@catalog, old @catalog) and @latest == old @latest
-  claim if succeeds { @is_consistent() }
+  claim if succeeds {
+    @is_consistent() and are_same_nodes(@roster.nodes, old @roster.nodes)
+  }
+
   claim if succeeds {
     every cursor in @cursors {
       has_just_passed(cursor.file, name) and is_gathered(cursor, @latest, name, result)
@@ -312,7 +324,7 @@ fn Merge.take_sightings(edit self, name: [u8]) -> List<Sighting> {
 
   var sightings = List<Sighting>()
   while @least_listed_name() is some(listed) and listed == name {
-    invariant @is_consistent()
+    invariant @is_consistent() and are_same_nodes(@roster.nodes, old @roster.nodes)
     invariant every cursor in @cursors {
       if cursor.file.is_at_record() { cursor.file.name >= name }
     }
@@ -347,6 +359,7 @@ spec fn has_taken(was: Cursor, now: Cursor, sighting: Sighting) -> Bool {
 fn Merge.take_sighting(edit self) -> Sighting {
   proved require @is_consistent() and not @waiting.is_empty()
   claim if succeeds { @is_consistent() and @cursors.size == old @cursors.size }
+  claim if succeeds { are_same_nodes(@roster.nodes, old @roster.nodes) }
 
   // The listing on top of the heap moves on by one record, and the others stay where they are.
   spec top = old @waiting.items()[0].at

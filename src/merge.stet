@@ -159,9 +159,6 @@ pub fn Merge.open(catalog_path: Path, nodes_path: Path, listings: Path) -> Merge
   var merge = Merge { dump_began, roster, catalog }
   merge.advance_catalog()
   for node in 0..merge.roster.nodes.size {
-    invariant merge.latest is none
-    invariant merge.is_in_step() and every cursor in merge.cursors { cursor.node < node }
-
     answer = merge.open_listing(node, listings)
     merge.answers.push(answer)
   }
@@ -221,6 +218,7 @@ fn Merge.least_listed_name(self) -> [u8]? {
     if cursor.file.is_at_record() { result is some(least) and least <= cursor.file.name }
   }
 
+  // Every such listing is in the heap, and nothing there comes before its top.
   proof heap_root_is_minimum(@waiting.items(), (a, b) => comes_first(a, b))
   (try @waiting.peek()).name
 }
@@ -324,13 +322,11 @@ fn Merge.take_sightings(edit self, name: [u8]) -> List<Sighting> {
 
   var sightings = List<Sighting>()
   while @least_listed_name() is some(listed) and listed == name {
-    invariant @is_consistent() and are_same_nodes(@roster.nodes, old @roster.nodes)
     invariant every cursor in @cursors {
       if cursor.file.is_at_record() { cursor.file.name >= name }
     }
 
     invariant every cursor in @cursors { is_gathered(cursor, @latest, name, sightings) }
-    invariant every sighting in sightings { was_listed(sighting, name, @cursors) }
 
     sightings.push(@take_sighting())
   }

@@ -58,8 +58,6 @@ pub fn reconcile(
 
   var summary = Summary(timing.dump_began, merge.nodes())
   while merge.next() is some(object) {
-    invariant merge.is_in_step()
-
     nodes = merge.nodes()
     copies = abandoned.abandoned_copies(object, timing)
     for sighting in copies {

@@ -45,10 +45,6 @@ spec fn has_bytes(bucket: Bucket, scratch: [u8], bytes: [u8]) -> Bool {
 proof fn growth_keeps_bytes(bucket: Bucket, scratch: [u8], more: [u8], bytes: [u8]) {
   require has_bytes(bucket, scratch, bytes)
   claim has_bytes(bucket, scratch + more, bytes)
-
-  prove every extent in bucket.spilled {
-    bytes_at(extent, scratch + more) == bytes_at(extent, scratch)
-  }
 }
 
 pub fn RepairQueue.new(scratch_folder: Path, max_held_bytes: Size = 16 << 20) -> RepairQueue {

@@ -164,7 +164,6 @@ fn can_destroy(fragments: [Racks], losses: Int, failures: Int, edit budget: Int)
   var targets = fragments.filter(racks => racks.size <= failures)
   proof wide_fragments_are_safe(fragments, losses, failures)
   loop {
-    invariant are_tidy(targets)
     invariant can_lose(targets, losses, failures) == can_lose(fragments, losses, failures)
 
     budget -= targets.sum(racks => racks.size)

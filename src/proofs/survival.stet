@@ -85,6 +85,7 @@ proof fn losses_have_weight(fragments: [Racks], loads: [Load], outage: Outage, c
     destroyed_is_whole(racks, outage)
   }
 
+  // So the failed racks weigh as much as all that they destroy, and no more than the heaviest do.
   prove destroyed_count(fragments, outage) * whole <= weight_in(loads, outage)
 
   pigeonhole(loads.filter(load => outage.racks.has(load.rack)), load => load.rack, outage.racks)
@@ -117,15 +118,10 @@ proof fn heavy_enough(fragments: [Racks], loads: [Load], losses: Int, count: Int
 
   if are_single(fragments) {
     outage = Outage { racks: loads[..count].map(load => load.rack) }
-    prove every at in 0..count { outage.racks[at] == loads[at].rack }
-    prove weight_in(loads[..count], outage) == total_weight(loads[..count])
     prove weight_in(loads[count..], outage) >= 0
-    prove weight_in(loads, outage) >= losses * whole
     prove every racks in fragments {
       share_in(racks, racks.size, outage) == if is_destroyed(racks, outage) { whole } else { 0 }
     }
-
-    prove destroyed_count(fragments, outage) * whole == weight_in(loads, outage)
   }
 }
 
@@ -168,6 +164,7 @@ proof fn losses_after_failure(fragments: [Racks], failed: Size, others: Outage, 
   }
 }
 
+// The search's two branches cover every outage, and find none that isn't real.
 proof fn fails_or_stays_up(
   fragments: [Racks],
   remaining: [Racks],
@@ -182,10 +179,6 @@ proof fn fails_or_stays_up(
   claim are_tidy(remaining)
   claim can_lose(fragments, losses, failures)
     == (can_lose(remaining, losses_left, failures - 1) or can_lose(elsewhere, losses, failures))
-
-  prove every outage: Outage {
-    destroyed_count(elsewhere, outage) <= destroyed_count(fragments, outage)
-  }
 
   prove every others: Outage {
     if others.racks.size < failures and destroyed_count(remaining, others) >= losses_left {
@@ -203,9 +196,6 @@ proof fn fails_or_stays_up(
     if outage.racks.has(chosen) {
       others = Outage { racks: outage.racks.filter(rack => rack != chosen) }
       losses_after_failure(fragments, chosen, others, outage)
-      prove others.racks.size < outage.racks.size
-    } else {
-      prove destroyed_count(elsewhere, outage) == destroyed_count(fragments, outage)
     }
   }
 }

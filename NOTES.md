@@ -12,6 +12,7 @@
 6. A damaged or unfinished catalog dump never produces a report, and a report is never left half written.
 7. A copy that the dump shows may have been moved away never makes an object look safer, or gets anything removed. It only counts toward `at_best`, and keeps its fragment from being lost.
 8. A harmless move doesn't put a healthy object in the queue.
+9. An object with a missing copy, or one that's unknown on a silent node, is always queued.
 
 ## Other rules
 The owner has settled these five choices:

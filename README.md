@@ -105,24 +105,56 @@ in the output folder. 3 million objects on 2,250 nodes (2.3 GB of input, with ev
 took 17 seconds and 310 MB. All of the listings are open at once, so `ulimit -Hn` has to allow that.
 
 ## What's proved, and what's tested
-These are proved for every object, given what was read about it:
+The proofs run from the records that were read to the lines that are queued or called abandoned.
+
+**Merging**
+- Each object comes once, in order, with the catalog's entry for it, every copy that was listed under
+  its name, and no other. No record is skipped.
+- When an object is judged, a node is silent just when it has no open listing that's finished or has
+  got past that object. Merging changes no node's rack.
+- The queue isn't saved, and the run doesn't succeed, unless the catalog closed with an end line that
+  counts all of its records, and no line was refused.
+
+**Abandoned copies**
 - A fragment written after the dump began is never called abandoned. Nor is one of the current
   generation, or any other unless enough of the current one was listed to rebuild it without a
   possibly moved copy. Every other copy is, unless its generation has a recent write.
+
+**Lost and unknown fragments**
+- A fragment that the catalog puts on a silent node is never lost. That copy is unknown, unless the
+  node listed it before it stopped. A possibly moved copy keeps its fragment from being lost too.
+- An object may have been overwritten just when a later generation has a copy that was written after
+  the dump began, or within the grace and the skew before that. Each cataloged copy that wasn't
+  listed is then unknown, and a fragment is lost only if neither the catalog nor a listing has a copy.
+- Otherwise a fragment is lost just when nobody listed it, and each node that should have it was
+  listed more than the skew after it was placed there.
+
+**The queue**
 - An object is called rebuildable just when enough different fragments of its current generation
   were listed or are too new. Duplicates count once. Other generations and possibly moved copies
   don't count.
-- A possibly moved copy keeps its fragment from being lost. If every fragment has a node in the
-  catalog, and each of those listed its copy, the object is queued just when it's under the target,
-  whatever other copies were listed.
-- A fragment that the catalog puts on a silent node is never lost. That copy is unknown, unless the
-  node listed it before it stopped.
-- Unless the object may have been overwritten, a fragment is lost just when nobody listed it, and
-  each node that should have it was listed after it was placed there.
+- `survives` is never too high: whichever racks fail, up to that many, enough of those fragments are
+  left. The same holds for `at_best`, with the unknown copies. Unless the object is marked
+  `lower-bound`, both are exact.
+- An object is queued if it's under the target, has lost a fragment, or has a copy that's missing or
+  is unknown on a silent node. If every fragment has a node in the catalog, and each of those listed
+  its copy, the object is queued just when it's under the target, whatever other copies were listed.
+- The queue keeps each line once, under its own rank and in the order of the objects. Every rank is
+  written out once, in order of `survives`, `at_best` and `spare`.
 
-The rest is only tested: reading and merging the files, telling which nodes are silent, the exact
-number of rack failures (and so that a possibly moved copy adds none), the queue's order, and
-writing the report. The tests compare the whole command with a plain model that tries every set of
-racks, and with where the copies really are in clusters that are rebalanced while they're listed.
-They also kill it and cut its power as it writes, after which each output file is the old one or the
-new one, though there may be one of each.
+**Checked on every run:** that each file is sorted, that its end line has the right count, that no
+object is in the catalog twice, and that the lines are well formed. The merge's proofs rest on those
+checks. The proofs don't rule out a panic, or show that good input is accepted.
+
+**Only tested**
+- Reading: finding each node's listing, splitting a file into lines, and what a line's fields mean,
+  including the nodes' racks and the headers' times.
+- Writing: the text of each output line, copying a rank's lines out of memory and the scratch file,
+  passing the abandoned lines to their file, and leaving that file alone when input is refused.
+- The summary, and that the search seldom gives up with `lower-bound`.
+- That the rules are true to a real cluster. The proofs take the input's word for where copies are.
+
+The tests compare both files and the summary with a plain model that tries every set of racks, and
+the report with where the copies really are in clusters that are rebalanced while they're listed.
+They also kill the command and cut its power as it writes, after which each output file is the old
+one or the new one, though there may be one of each.

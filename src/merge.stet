@@ -147,6 +147,14 @@ fn refuse_unknown_listings(folder: Path, roster: Roster) {
 pub fn Merge.open(catalog_path: Path, nodes_path: Path, listings: Path) -> Merge {
   claim if succeeds { result.is_in_step() }
 
+  // A bad line is never passed over, or taken for a node's silence.
+  claim if succeeds {
+    Roster.add never failed
+      and formats.parse_catalog_header never failed
+      and formats.parse_listing_header never failed
+      and RecordFile.advance never failed
+  }
+
   roster = read_roster(nodes_path)
   refuse_unknown_listings(listings, roster)
 
@@ -182,6 +190,15 @@ fn Merge.open_listing(edit self, node: NodeId, folder: Path) -> Answer {
   claim @latest is none
   claim if succeeds {
     @is_in_step() and every cursor in @cursors { cursor.node <= node }
+  }
+
+  // A node that answered is listed as of the time in its header, and any other is silent.
+  claim if succeeds {
+    if result == :complete {
+      any formats.parse_listing_header(_, _) returned began { @roster.nodes[node].listed == began }
+    } else {
+      @roster.nodes[node].listed is none
+    }
   }
 
   name = @roster.nodes[node].name

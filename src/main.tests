@@ -1,6 +1,7 @@
 // These tests run the real main on a simulated machine, which starts with the files in example/.
 import server/scenarios {
-  CommandResult, check_all_or_nothing, check_concurrent, read_file, run_command, write_file,
+  CommandResult, check_all_or_nothing, check_concurrent, main_host, read_file, run_command,
+  write_file,
 }
 import ./history { History, history_options, random_history }
 import ./model { random_world }
@@ -162,6 +163,26 @@ test "whatever fails, an output file is the old one or the new one" with scenari
   with_example(() => {
     expect run_command("{command} --target 2 --grace 200h").exit_code == 0
     check_all_or_nothing(command, ignored_files: [other])
+  })
+}
+
+// Nodes b1 and c1 lose all that they had, so the old generation of budget.xls, which the example
+// calls abandoned, is no longer safe to remove. Node c1 also has 50 leftovers.
+fn lose_budget() {
+  leftovers = List.filled_by(50, number => "junk{number.zero_pad(2)} 1 0 OLD\n").join("")
+  write_fields("in/b1.list", "listing b1 T09:20:00Z\nend 0\n")
+  write_fields("in/c1.list", "listing c1 T09:10:00Z\n{leftovers}end 50\n")
+}
+
+test "a disk with room for only the queue leaves the last report as it was" with scenarios {
+  with_example(() => {
+    expect run_command(command).exit_code == 0
+    before = (rows("repairs"), rows("abandoned"))
+
+    lose_budget()
+    main_host().edit_disk(disk => { disk.free_bytes = 1000 })
+    expect run_command(command).exit_code == 3
+    expect (rows("repairs"), rows("abandoned")) == before
   })
 }
 

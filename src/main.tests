@@ -186,6 +186,43 @@ test "a disk with room for only the queue leaves the last report as it was" with
   })
 }
 
+fn report_in(folder: Str) -> (Text?, Text?) {
+  (read_file("{folder}/repairs.tsv"), read_file("{folder}/abandoned.tsv"))
+}
+
+// Leaves the example's report in out/, and changes the input. Returns that report and the next.
+fn old_and_new_reports(options: Str = "") -> ((Text?, Text?), (Text?, Text?)) {
+  expect run_command(command).exit_code == 0
+  lose_budget()
+  expect run_command("{command.replace("--out out", "--out new")} {options}").exit_code == 0
+  (report_in("out"), report_in("new"))
+}
+
+test "however little room there is, a run replaces both files or neither" with scenarios {
+  options = each("", "--grace 200h")  // Either file may be the longer one.
+  with_example(() => {
+    (before, after) = old_and_new_reports(options)
+    needed = (after.0 else "").size + (after.1 else "").size
+    for room in 0..needed by 64 {
+      main_host().edit_disk(disk => { disk.free_bytes = room })
+      expect run_command("{command} {options}").exit_code == 3
+      expect report_in("out") == before
+    }
+
+    main_host().edit_disk(disk => { disk.free_bytes = needed })
+    expect run_command("{command} {options}").exit_code == 0
+    expect report_in("out") == after
+  })
+}
+
+test "whatever fails, a new queue never has an old abandoned list beside it" with scenarios {
+  with_example(() => {
+    (before, after) = old_and_new_reports()
+    simulate(() => { _ = run_command(command) })
+    expect [before, (before.0, after.1), after].has(report_in("out"))
+  })
+}
+
 test "two runs at once leave both files of one of them" with scenarios {
   with_example(() => check_concurrent(command, "{command} --target 2 --grace 200h"))
 }

@@ -9,7 +9,7 @@
 3. Duplicate copies of one fragment count once toward rebuilding, and different generations never count together.
 4. Fragments on a silent node are reported as unknown and never as lost.
 5. The queue never says that an object would survive more rack failures than it would, and the object that survives fewest comes first. The limit is that the input can't show a move made after the dump, or an old copy that's removed later than the move's time plus the skew.
-6. A damaged or unfinished catalog dump never produces a report, and a report is never left half written.
+6. A damaged or unfinished catalog dump never produces a report, and a report is never left half written. The limit is that a run may die or fail between replacing the two files. That leaves the new abandoned list beside the old queue, and never the reverse.
 7. A copy that the dump shows may have been moved away never makes an object look safer, or gets anything removed. It only counts toward `at_best`, and keeps its fragment from being lost.
 8. A harmless move doesn't put a healthy object in the queue.
 9. An object with a missing copy, or one that's unknown on a silent node, is always queued.

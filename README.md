@@ -68,6 +68,10 @@ The end line, with its newline, shows that a file is whole. A catalog without it
 with no listing is silent, and one whose listing stops early is silent from its last object on.
 
 ## Output
+Both files are written in full before either is replaced, so running out of room for them leaves the
+last report as it was. abandoned.tsv is replaced first. A run that dies or fails just then leaves the
+new list beside the old queue, but a new queue never has an old list beside it.
+
 **repairs.tsv** has each object that has a lost fragment or an unknown or missing copy, or is under
 the target. It's sorted by its first four columns. A copy is written as `INDEX@NODE`.
 
@@ -156,5 +160,5 @@ checks. The proofs don't rule out a panic, or show that good input is accepted.
 
 The tests compare both files and the summary with a plain model that tries every set of racks, and
 the report with where the copies really are in clusters that are rebalanced while they're listed.
-They also kill the command and cut its power as it writes, after which each output file is the old
-one or the new one, though there may be one of each.
+They also fill the disk, kill the command and cut its power as it writes, and check that the two
+files are replaced as described under Output.

@@ -1,6 +1,6 @@
 // reconcile --catalog FILE --nodes FILE --listings FOLDER --out FOLDER
 import cli
-import file_changes
+import file_changes { Writer }
 import io
 import system
 import ./cluster { Margin, Timing }
@@ -30,6 +30,9 @@ type OutputIsInput {}
 claim never uses files except [
   files.read,
   io.save_with,
+  file_changes.save_by_writer,
+  Writer.add,
+  Writer.sync,
   io.make_folders,
   io.lock,
   file_changes.remove_temps,
@@ -44,9 +47,9 @@ fn run(options: Options) {
       == (merge.dump_began, options.grace, options.skew, options.target)
   }
 
-  // The queue isn't saved, and the run doesn't succeed, unless all of the input has been read.
-  claim before save_queue(_, _) { reconcile returned _ }
-  claim if succeeds { reconcile returned _ and save_queue returned _ }
+  // The queue isn't written, and the run doesn't succeed, unless all of the input has been read.
+  claim before write_queue(_, _) { reconcile returned _ }
+  claim if succeeds { reconcile returned _ and write_queue returned _ }
 
   out = options.out.path()
   repairs_path: Path = "{out}/repairs.tsv"
@@ -65,23 +68,25 @@ fn run(options: Options) {
   _lock = io.lock("{out}/")
   _ = file_changes.remove_temps(out)
 
-  // Neither file is replaced until all of the input has been read, and found to be in order.
+  // Neither file is replaced until all of the input has been read, and both are on the disk. The
+  // inner save ends first, so a new queue never stands beside an old list of what to remove.
   var queue = RepairQueue(out), totals = ""
-  io.save_with(abandoned_path, write => {
-    write(report.abandoned_header)
-    summary = reconcile(edit merge, timing, options.target, edit queue, write)
-    save_queue(queue, repairs_path)
-    totals = summary.text(merge.nodes(), merge.answers)
+  file_changes.save_by_writer(repairs_path, repairs_file => {
+    io.save_with(abandoned_path, write => {
+      write(report.abandoned_header)
+      summary = reconcile(edit merge, timing, options.target, edit queue, write)
+      write_queue(queue, edit repairs_file)
+      totals = summary.text(merge.nodes(), merge.answers)
+    })
   })
 
   io.with_stdout(write => write(totals))
 }
 
-fn save_queue(queue: RepairQueue, path: Path) {
-  io.save_with(path, write => {
-    write(report.repairs_header)
-    queue.write_to(write)
-  })
+fn write_queue(queue: RepairQueue, edit file: Writer) {
+  file.add(report.repairs_header)
+  queue.write_to(lines => file.add(lines))
+  file.sync()
 }
 
 fn main() -> u8 {

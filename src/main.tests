@@ -157,7 +157,7 @@ test "both files and the summary match the model's" (seed: u64) with scenarios {
   })
 }
 
-// The two files are replaced one after the other, so each is checked alone.
+// The two files are replaced one after the other, so this checks each alone.
 test "whatever fails, an output file is the old one or the new one" with scenarios {
   other = each("out/repairs.tsv", "out/abandoned.tsv")
   with_example(() => {

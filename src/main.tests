@@ -131,6 +131,14 @@ test "a listing that's out of order gives no report" with scenarios {
   })
 }
 
+test "a no-break space after a rack's name doesn't make it another rack" with scenarios {
+  with_example(() => {
+    edit_file("nodes", "a2\track-a\n", "a2\track-a\u{a0}\n")
+    result = run_command(command)
+    expect result.exit_code == 1 and result.stderr.starts_with("reconcile: nodes:2: the rack ")
+  })
+}
+
 test "a mistyped folder isn't taken for a silent cluster" with scenarios {
   with_example(() => {
     expect run_command("--catalog catalog --nodes nodes --listings inn --out out")

@@ -1,3 +1,4 @@
+import unicode
 import ./samples { minute, sighted }
 
 const start = "1970-01-01T00:00:00Z"
@@ -17,6 +18,35 @@ test "a bad line of the nodes file is refused" {
   var roster = sample_roster()
   line = each("d", "d r", "d\t", "\tr", "d\tr\tx", "a\tr", "-\tr", "../d\tr", "d,e\tr", "d\tr ")
   expect roster.add(line) fails Malformed { .. }
+}
+
+fn chars_with(property: Str) -> List<Char> {
+  ranges = unicode.property_ranges(property) else panic("Unicode has that property")
+  var chars = List<Char>()
+  for range in ranges.chunks(2) {
+    for code in range[0]..=range[1] { chars.push(Char.of(u32(code)) else panic("not a character")) }
+  }
+
+  chars
+}
+
+test "a character that can't be seen never makes a new rack" {
+  unseen = chars_with(each("White_Space", "Default_Ignorable_Code_Point", "Control"))
+  var roster = sample_roster()
+  for char in unseen {
+    for rack in ["{char}rack 1", "rack 1{char}", "rack{char}1"] {
+      if rack != "rack 1" { expect roster.add("d\t{rack}") fails Malformed { .. } }
+    }
+  }
+}
+
+test "a rack's name can be in any script or encoding" {
+  var roster = sample_roster()
+  roster.add("d\tSalle é, baie #2")
+  roster.add("e\t机架 2")
+  roster.add(concat(["f\tr", [0xe4]]))
+  roster.add(concat(["g\tr", [0xf6]]))
+  expect roster.nodes.map(node => node.rack) == [0, 1, 0, 2, 3, 4, 5]
 }
 
 test "a header says when its file began, in any time zone" {

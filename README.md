@@ -46,7 +46,8 @@ An object's name is any bytes but a tab or a newline. Generations are numbers th
 overwrite.
 
 **The nodes file** has `NODE RACK` for every node, including those that didn't answer. A node's name
-has letters, digits and `. _ : -`.
+has letters, digits and `. _ : -`. Racks are the same only if they're spelled the same, so a rack's
+name can't have a space at either end, or a character that can't be seen, such as a no-break space.
 
 **The catalog** has one line for each object, sorted by the bytes of its name:
 

@@ -1,5 +1,6 @@
 // The lines of the input files, whose fields are separated by tabs. README.md describes them.
 import time
+import unicode
 import ./cluster { Entry, Home, Node, NodeId, Sighting }
 
 pub data Malformed { message: Text }
@@ -24,6 +25,11 @@ const name_bytes = ascii_set_where(c => {
   c is 'a'..='z' | 'A'..='Z' | '0'..='9' | '.' | '_' | ':' | '-'
 })
 
+// This includes every space but the plain one.
+fn is_invisible(char: Char) -> Bool {
+  not unicode.is_printable(char) or unicode.is_default_ignorable(char)
+}
+
 // Adds a line of the nodes file.
 pub fn Roster.add(edit self, line: [u8]) {
   [name, rack] =
@@ -35,6 +41,11 @@ pub fn Roster.add(edit self, line: [u8]) {
   // A stray space would make one rack look like two, and its objects look safer than they are.
   if rack.is_empty() or rack.trim() != rack {
     fail malformed("the rack {quoted(rack)} is blank, or has a space at one end")
+  }
+
+  if rack.utf8_lossy().char_list().first_where(char => is_invisible(char)) is some(char) {
+    code = Int(char).hex(4).upper_ascii()
+    fail malformed("the rack {quoted(rack)} has a character that can't be seen, U+{code}")
   }
 
   if @node_ids.has(name) { fail malformed("the node {quoted(name)} appears twice") }

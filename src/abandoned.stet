@@ -41,7 +41,7 @@ fn can_rebuild(entry: Entry, sightings: [Sighting], skew: Duration) -> Bool {
 }
 
 // One recent copy holds back its whole generation, whose upload may still be going on.
-spec fn is_settled(generation: u64, sightings: [Sighting], timing: Timing) -> Bool {
+pub spec fn is_settled(generation: u64, sightings: [Sighting], timing: Timing) -> Bool {
   every sighting in sightings {
     if sighting.generation == generation {
       sighting.written < timing.dump_began - timing.grace - timing.skew

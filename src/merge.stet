@@ -147,6 +147,11 @@ fn refuse_unknown_listings(folder: Path, roster: Roster) {
 pub fn Merge.open(catalog_path: Path, nodes_path: Path, listings: Path) -> Merge {
   claim if succeeds { result.is_in_step() }
 
+  // The dump began when its header says.
+  claim if succeeds {
+    last formats.parse_catalog_header(_) returned began and result.dump_began == began
+  }
+
   // A bad line is never passed over, or taken for a node's silence.
   claim if succeeds {
     Roster.add never failed

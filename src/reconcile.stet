@@ -1,7 +1,7 @@
 // One pass over all of the objects.
 import io
 import ./abandoned
-import ./cluster { Timing }
+import ./cluster { Node, Object, Timing }
 import ./merge { Merge }
 import ./repair_queue { Queued, RepairQueue }
 import ./repairs
@@ -32,6 +32,18 @@ pub fn reconcile(
       }
   }
 
+  // Its generation has no copy that an upload may still be waiting to commit.
+  claim before report.abandoned_line(object, sighting, _) {
+    abandoned.is_settled(sighting.generation, object.sightings, timing)
+  }
+
+  // No object's abandoned copies are left out.
+  claim if succeeds {
+    after Merge.next(merged) returned some(object) {
+      list_abandoned(object, timing, merged.nodes()) returned _
+    }
+  }
+
   // Every object that needs repair is queued, judged by the nodes as the merge had them then.
   claim if succeeds {
     every Merge.next(merged) returned next {
@@ -59,12 +71,7 @@ pub fn reconcile(
   var summary = Summary(timing.dump_began, merge.nodes())
   while merge.next() is some(object) {
     nodes = merge.nodes()
-    copies = abandoned.abandoned_copies(object, timing)
-    for sighting in copies {
-      write_abandoned(report.abandoned_line(object, sighting, nodes))
-    }
-
-    summary.add_abandoned(object, copies.size)
+    summary.add_abandoned(object, list_abandoned(object, timing, nodes, write_abandoned))
 
     entry = object.entry else continue
     assessment = repairs.assess(entry, object.sightings, nodes, timing)
@@ -77,4 +84,22 @@ pub fn reconcile(
   }
 
   summary
+}
+
+// Writes a line for each of the object's abandoned copies, and returns how many there are.
+fn list_abandoned(
+  object: Object,
+  timing: Timing,
+  nodes: [Node],
+  write: fn([u8]) fails io.Error,
+) -> Size {
+  claim if succeeds {
+    every sighting in abandoned.abandoned_copies(object, timing) {
+      report.abandoned_line(object, sighting, nodes) returned _
+    }
+  }
+
+  copies = abandoned.abandoned_copies(object, timing)
+  for sighting in copies { write(report.abandoned_line(object, sighting, nodes)) }
+  copies.size
 }

@@ -142,8 +142,9 @@ The proofs run from the records that were read to the lines that are queued or c
   left. The same holds for `at_best`, with the unknown copies. Unless the object is marked
   `lower-bound`, both are exact.
 - An object is queued if it's under the target, has lost a fragment, or has a copy that's missing or
-  is unknown on a silent node. If every fragment has a node in the catalog, and each of those listed
-  its copy, the object is queued just when it's under the target, whatever other copies were listed.
+  is unknown on a silent node. If every fragment has a node in the catalog, and each of those copies
+  was listed or is too new, the object is queued just when it's under the target, whatever other
+  copies were listed. No object is queued twice.
 - The queue keeps each line once, under its own rank and in the order of the objects. Every rank is
   written out once, in order of `survives`, `at_best` and `spare`.
 

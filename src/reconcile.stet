@@ -65,6 +65,19 @@ pub fn reconcile(
       and assessment.needs_repair(target)
   }
 
+  // That line is for the object just merged, which is only queued once.
+  claim before RepairQueue.add(_, _, _) {
+    last Merge.next(merged) returned some(object)
+      and last report.repair_line(name, entry, assessment, _) returned _
+      and name == object.name
+      and entry == object.entry
+      and assessment == repairs.assess(entry, object.sightings, merged.nodes(), timing)
+  }
+
+  claim before RepairQueue.add(_, _, _) {
+    after RepairQueue.add(_, _, _) returned _ { Merge.next called }
+  }
+
   // It only succeeds if all of the input was read, and none of it was refused.
   claim if succeeds { merge.is_finished() and Merge.next never failed }
 

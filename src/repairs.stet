@@ -24,11 +24,15 @@ spec fn is_available(fragment: Fragment) -> Bool {
   not fragment.seen.is_empty() or not fragment.too_new.is_empty()
 }
 
-// The catalog has a home for every fragment, and each of those nodes listed its copy.
-spec fn is_intact(entry: Entry, sightings: [Sighting], skew: Duration) -> Bool {
+// The catalog has a home for every fragment. Each of those nodes listed its copy, or was listed too
+// early to show it, and then there's no sign of an overwrite.
+spec fn is_intact(entry: Entry, sightings: [Sighting], nodes: [Node], timing: Timing) -> Bool {
   every index, homes in entry.fragments {
-    not homes.is_empty()
-      and every home in homes { health.was_seen(entry, sightings, index, home.node, skew) }
+    not homes.is_empty() and every home in homes {
+      health.was_seen(entry, sightings, index, home.node, timing.skew)
+        or (health.is_too_new(home, nodes, timing.skew)
+          and not health.has_newer_write(entry, sightings, timing))
+    }
   }
 }
 
@@ -126,18 +130,20 @@ pub fn assess(entry: Entry, sightings: [Sighting], nodes: [Node], timing: Timing
   claim result.may_be_overwritten == health.has_newer_write(entry, sightings, timing)
 
   // Only the target can queue an intact object, whatever its moves left in other listings.
-  claim if is_intact(entry, sightings, timing.skew) {
+  claim if is_intact(entry, sightings, nodes, timing) {
     every target: Size {
       result.needs_repair(target) == (result.rank.survives < target)
     }
   }
 
   fragments = health.judge_fragments(entry, sightings, nodes, timing)
-  prove if is_intact(entry, sightings, timing.skew) {
-    every index, homes in entry.fragments { fragments[index].seen.has(homes[0].node) }
+  prove if is_intact(entry, sightings, nodes, timing) {
+    every index, homes in entry.fragments {
+      fragments[index].seen.has(homes[0].node) or fragments[index].too_new.has(homes[0].node)
+    }
   }
 
-  prove if is_intact(entry, sightings, timing.skew) {
+  prove if is_intact(entry, sightings, nodes, timing) {
     every fragment in fragments {
       not fragment.is_lost() and fragment.unknown.is_empty() and fragment.missing.is_empty()
     }

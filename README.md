@@ -117,13 +117,14 @@ The proofs run from the records that were read to the lines that are queued or c
   its name, and no other. No record is skipped.
 - When an object is judged, a node is silent just when it has no open listing that's finished or has
   got past that object. Merging changes no node's rack.
-- The queue isn't saved, and the run doesn't succeed, unless the catalog closed with an end line that
-  counts all of its records, and no line was refused.
+- Neither file is replaced, and the run doesn't succeed, unless the catalog closed with an end line
+  that counts all of its records, and no line was refused.
 
 **Abandoned copies**
 - A fragment written after the dump began is never called abandoned. Nor is one of the current
   generation, or any other unless enough of the current one was listed to rebuild it without a
-  possibly moved copy. Every other copy is, unless its generation has a recent write.
+  possibly moved copy. Every other copy is abandoned just when no copy of its generation was written
+  after the dump began, or within the grace and the skew before that.
 
 **Lost and unknown fragments**
 - A fragment that the catalog puts on a silent node is never lost. That copy is unknown, unless the
@@ -156,7 +157,7 @@ checks. The proofs don't rule out a panic, or show that good input is accepted.
 - Reading: finding each node's listing, splitting a file into lines, and what a line's fields mean,
   including the nodes' racks and the headers' times.
 - Writing: the text of each output line, copying a rank's lines out of memory and the scratch file,
-  passing the abandoned lines to their file, and leaving that file alone when input is refused.
+  passing the lines to their files, and the order in which the two files are replaced.
 - The summary, and that the search seldom gives up with `lower-bound`.
 - That the rules are true to a real cluster. The proofs take the input's word for where copies are.
 

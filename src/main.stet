@@ -51,6 +51,14 @@ fn run(options: Options) {
   claim before write_queue(_, _) { reconcile returned _ }
   claim if succeeds { reconcile returned _ and write_queue returned _ }
 
+  // Nor is either file replaced, which is a save's last step, until then.
+  claim before Disk.publish { reconcile returned _ and write_queue returned _ }
+
+  // The queue that's written is the one that was filled.
+  claim before write_queue(queue, _) {
+    last reconcile(_, _, _, filled, _) returned _ and queue.added == filled.added
+  }
+
   out = options.out.path()
   repairs_path: Path = "{out}/repairs.tsv"
   abandoned_path: Path = "{out}/abandoned.tsv"
@@ -84,6 +92,15 @@ fn run(options: Options) {
 }
 
 fn write_queue(queue: RepairQueue, edit file: Writer) {
+  claim if succeeds {
+    RepairQueue.write_to returned _ and RepairQueue.write_to.calls.size == 1
+  }
+
+  // Nothing is left in a buffer, where it might yet fail to fit on the disk.
+  claim if succeeds {
+    after Writer.add(_, _) returned _ { Writer.sync returned _ }
+  }
+
   file.add(report.repairs_header)
   queue.write_to(lines => file.add(lines))
   file.sync()

@@ -162,6 +162,6 @@ checks. The proofs don't rule out a panic, or show that good input is accepted.
 - That the rules are true to a real cluster. The proofs take the input's word for where copies are.
 
 The tests compare both files and the summary with a plain model that tries every set of racks, and
-the report with where the copies really are in clusters that are rebalanced while they're listed.
-They also fill the disk, kill the command and cut its power as it writes, and check that the two
-files are replaced as described under Output.
+the report with what really happened in clusters that are rebalanced, or have objects uploaded,
+overwritten and deleted, while they're listed. They also fill the disk, kill the command and cut its
+power as it writes, and check that the two files are replaced as described under Output.

@@ -5,6 +5,7 @@ import server/scenarios {
 }
 import ./history { History, history_options, random_history }
 import ./model { random_world }
+import ./uploads { random_uploads, uploads_options }
 
 const catalog: [u8] = embed "../example/catalog.tsv"
 const nodes: [u8] = embed "../example/nodes.tsv"
@@ -450,6 +451,23 @@ test "moves alone queue just the objects that are really under the target" (seed
       survives = history.survives(object)
       expect row_of("repairs", object.name)?.first()?.to_int()
         == if survives < target { survives } else { none }
+    }
+  })
+}
+
+test "while writes go on, nothing that will be needed is abandoned, and nothing looks lost" (
+  seed: u64,
+) with scenarios {
+  uploads = random_uploads(seed)
+  scenarios.run(main, autostart: false, () => {
+    for (name, text) in uploads.files() { write_file(name, text) }
+    result = run_command("{command} {uploads_options}")
+    expect result.exit_code == 0 and result.stdout.contains("fragments lost: 0\n")
+    for row in rows("abandoned") {
+      [_, some(object), some(generation), ..] =
+        row.words().map(word => word.to_int()) else panic("no object")
+
+      expect not uploads.will_be_needed(object, generation)
     }
   })
 }

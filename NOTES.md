@@ -2,6 +2,12 @@
 
 ## Open questions about the spec
 - Is a node that the catalog names twice for one fragment, as in `n1,n1@TIME`, one copy or two? For now each mention is judged by its own time, so the report and the totals may have it twice, even as both missing and too new. That errs toward queuing the object. It counts once toward rebuilding and toward `survives`.
+- Should a catalog that disowns most of the cluster be refused? For now any finished dump is believed, so an empty one, or another cluster's, has every old copy called abandoned. The alternative is to refuse a run that would abandon more than some share of the copies, unless a flag allows it.
+- Should a time in the future be refused? For now every time is believed. A header that's a year ahead has an upload in progress called abandoned, and a WRITTEN in 9999 makes lost copies too new, so their object leaves the queue. The alternative is to refuse a time that's later than this machine's clock plus the skew.
+- Can a listing be too old? For now it's trusted however old it is, and the summary gives the oldest one's time. One that's left from an earlier run makes every later copy on its node too new, so a loss there is hidden, and the copies that it shows can get an older generation removed. The alternative is a greatest age, past which the node is silent.
+- Should the nodes file have an end line too? For now it has none, and its last line needs no newline. A file that's cut off inside a rack's name, like one that misspells a rack, makes one rack into two, and `survives` can then be too high. An end line would catch the cut, but every nodes file would have to change.
+- Should an object be queued if the catalog has `-` for a fragment that some node listed? For now that copy counts, so it isn't, although a reader that goes by the catalog can't find it. The alternative is to queue it with a note.
+- Must the two files change in one step? For now they're replaced one after the other, with the limit in rule 6. The alternative is a new folder for each report, and a link to the latest.
 
 ## Rules that must always hold
 1. A fragment written after the catalog dump began is never called abandoned.
@@ -26,7 +32,8 @@ The rest:
 - One malformed or unsorted line, or a wrong count on an end line, refuses the whole run. To go on without that node, remove its listing.
 - A node that the catalog names, or that has a `.list` file, has to be in the nodes file. Other files in the listings folder are ignored.
 - A last line with no newline is ignored in a listing, since it may be torn. So is the catalog's, which leaves the dump unfinished.
-- A listing is trusted however old it is. The summary gives the oldest one's time.
+- A listing that's a link has to point inside the listings folder, or the run exits with 3. If it points at nothing there, its node is silent.
 - A copy of the current generation counts wherever it's found, unless it's possibly moved. It's never abandoned, even if it's surplus. One whose index the object doesn't have counts for nothing, and is kept.
-- Times are kept to the microsecond.
+- Times are kept to the microsecond, so compare abandoned.tsv's `written` with a copy's time at that precision.
+- The summary is printed last. If that fails, the run exits with 3, although the report has been replaced.
 - A run waits for any other that's writing in the same folder, and clears the temporary files that a killed one left there.

@@ -92,10 +92,10 @@ listed, but doesn't by itself queue an object.
 | `too_new` | Copies that were placed too late for their node's listing. The catalog's word is taken for them. |
 | `notes` | `newer-generation`: the object may have been overwritten since the dump. `lower-bound`: its duplicates were too tangled to search in some 50 ms, so it may survive more than the two numbers say. |
 
-An object that was deleted or moved after the dump looks damaged, so ask the live catalog before you
-repair it. It can also look safer than it is: **the input can't show a move made after the dump, or
-an old copy that's removed later than the move's time plus the skew.** A copy that was listed before
-it went may then still be counted.
+An object that was deleted or moved after the dump looks damaged, and so does one whose overwrite no
+listing shows, so ask the live catalog before you repair it. It can also look safer than it is: **the
+input can't show a move made after the dump, or an old copy that's removed later than the move's
+time plus the skew.** A copy that was listed before it went may then still be counted.
 
 **abandoned.tsv** has the copies of objects that the catalog doesn't have (`uncataloged`), of earlier
 generations (`superseded`), and of later ones that never reached it (`uncommitted`). A generation is

@@ -1,14 +1,5 @@
 # Notes
 
-## Open questions about the spec
-- Is a node that the catalog names twice for one fragment, as in `n1,n1@TIME`, one copy or two? For now each mention is judged by its own time, so the report and the totals may have it twice, even as both missing and too new. That errs toward queuing the object. It counts once toward rebuilding and toward `survives`.
-- Should a catalog that disowns most of the cluster be refused? For now any finished dump is believed, so an empty one, or another cluster's, has every old copy called abandoned. The alternative is to refuse a run that would abandon more than some share of the copies, unless a flag allows it.
-- Should a time in the future be refused? For now every time is believed. A header that's a year ahead has an upload in progress called abandoned, and a WRITTEN in 9999 makes lost copies too new, so their object leaves the queue. The alternative is to refuse a time that's later than this machine's clock plus the skew.
-- Can a listing be too old? For now it's trusted however old it is, and the summary gives the oldest one's time. One that's left from an earlier run makes every later copy on its node too new, so a loss there is hidden, and the copies that it shows can get an older generation removed. The alternative is a greatest age, past which the node is silent.
-- Should the nodes file have an end line too? For now it has none, and its last line needs no newline. A file that's cut off inside a rack's name, like one that misspells a rack, makes one rack into two, and `survives` can then be too high. An end line would catch the cut, but every nodes file would have to change.
-- Should an object be queued if the catalog has `-` for a fragment that some node listed? For now that copy counts, so it isn't, although a reader that goes by the catalog can't find it. The alternative is to queue it with a note.
-- Must the two files change in one step? For now they're replaced one after the other, with the limit in rule 6. The alternative is a new folder for each report, and a link to the latest.
-
 ## Rules that must always hold
 1. A fragment written after the catalog dump began is never called abandoned.
 2. Nothing that an object may still need is called abandoned: no fragment of its current generation, and none at all while that generation can't be rebuilt.
@@ -19,6 +10,10 @@
 7. A copy that the dump shows may have been moved away never makes an object look safer, or gets anything removed. It only counts toward `at_best`, and keeps its fragment from being lost.
 8. A harmless move doesn't put a healthy object in the queue.
 9. An object with a missing copy, or one that's unknown on a silent node, is always queued.
+10. No report calls more than the allowed share of the listed copies uncataloged.
+11. When a listing is set aside, both files are just what they'd be without that listing.
+12. A refused run leaves the last report as it was.
+13. No answer depends on this machine's clock.
 
 ## Other rules
 The owner has settled these five choices:

@@ -500,3 +500,22 @@ test "a node that's named twice for a fragment is reported twice, but counts onc
     expect summary.contains("copies unknown: 2\n")
   })
 }
+
+// Expects the run to be refused as bad input, with no summary and no new report. Returns why.
+fn refusal(options: Str = "") -> Text {
+  before = report_in("out")
+  result = run_command("{command} {options}")
+  expect (result.exit_code, result.stdout) == (1, "")
+  expect report_in("out") == before
+  result.stderr
+}
+
+test "an empty catalog doesn't get the cluster wiped" with scenarios {
+  with_example(() => {
+    expect run_command(command).exit_code == 0
+    write_fields("catalog", "catalog T09:00:00Z\nend 0\n")
+    expect refusal()
+      == "reconcile: 13 of the 16 listed copies would be abandoned as uncataloged, "
+        + "but --max-uncataloged allows 20%. Is this the right catalog?\n"
+  })
+}

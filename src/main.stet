@@ -5,7 +5,7 @@ import io
 import system
 import ./cluster { Margin, Timing }
 import ./merge { Merge }
-import ./reconcile { reconcile }
+import ./reconcile { Percent, reconcile }
 import ./records { BadInput }
 import ./repair_queue { RepairQueue }
 import ./report
@@ -20,9 +20,15 @@ data Options {
   grace: Margin = 1h,  // the longest from writing a fragment until the catalog has it
   skew: Margin = 1m,   // the most by which a node's clock and the catalog's differ
   target: Size = 1,    // also queue whole objects that can't survive N rack failures
+  // refuse to abandon more than this share of the listed copies as uncataloged
+  max_uncataloged: Percent = 20,
 }
 
-Options is cli.Cli { listings as "--listings FOLDER", out as "--out FOLDER" }
+Options is cli.Cli {
+  listings as "--listings FOLDER",
+  out as "--out FOLDER",
+  max_uncataloged as "--max-uncataloged PERCENT"
+}
 
 type OutputIsInput {}
 
@@ -41,10 +47,10 @@ claim never uses files except [
 ]
 
 fn run(options: Options) {
-  // The rules get the dump's own time, and the user's margins and target.
-  claim before reconcile(merge, timing, target, _, _) {
-    (timing.dump_began, timing.grace, timing.skew, target)
-      == (merge.dump_began, options.grace, options.skew, options.target)
+  // The rules get the dump's own time, and the user's margins, target and share.
+  claim before reconcile(merge, timing, target, max_uncataloged, _, _) {
+    (timing.dump_began, timing.grace, timing.skew, target, max_uncataloged)
+      == (merge.dump_began, options.grace, options.skew, options.target, options.max_uncataloged)
   }
 
   // The queue isn't written, and the run doesn't succeed, unless all of the input has been read.
@@ -56,7 +62,7 @@ fn run(options: Options) {
 
   // The queue that's written is the one that was filled.
   claim before write_queue(queue, _) {
-    last reconcile(_, _, _, filled, _) returned _ and queue.added == filled.added
+    last reconcile(_, _, _, _, filled, _) returned _ and queue.added == filled.added
   }
 
   out = options.out.path()
@@ -82,7 +88,8 @@ fn run(options: Options) {
   file_changes.save_by_writer(repairs_path, repairs_file => {
     io.save_with(abandoned_path, write => {
       write(report.abandoned_header)
-      summary = reconcile(edit merge, timing, options.target, edit queue, write)
+      summary =
+        reconcile(edit merge, timing, options.target, options.max_uncataloged, edit queue, write)
       write_queue(queue, edit repairs_file)
       totals = summary.text(merge.nodes(), merge.answers)
     })

@@ -8,10 +8,27 @@ import ./repairs
 import ./report
 import ./summary { Summary }
 
+pub type Percent = Int where 0 <= it <= 100
+
+// The lines of the abandoned list so far that give that reason.
+spec fn uncataloged_lines() -> Int {
+  abandoned.reason.calls.count(call => call.result == :uncataloged)
+}
+
+// The copies that have been read from listings so far.
+spec fn listed_copies() -> Int {
+  Merge.next.calls.sum(call => if call.result is some(some(object)) {
+    object.sightings.size
+  } else {
+    0
+  })
+}
+
 pub fn reconcile(
   edit merge: Merge,
   timing: Timing,
   target: Size,
+  max_uncataloged: Percent,
   edit queue: RepairQueue,
   write_abandoned: fn([u8]) fails io.Error,
 ) -> Summary {
@@ -42,6 +59,11 @@ pub fn reconcile(
     after Merge.next(merged) returned some(object) {
       list_abandoned(object, timing, merged.nodes()) returned _
     }
+  }
+
+  // No more than the allowed share of the listed copies is called uncataloged.
+  claim if succeeds {
+    100 * uncataloged_lines() <= max_uncataloged * listed_copies()
   }
 
   // Every object that needs repair is queued, judged by the nodes as the merge had them then.

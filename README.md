@@ -36,6 +36,7 @@ a2    deleted.tmp  1           0      2027-01-02T08:00:00.000Z  uncataloged
 | `--grace TIME` | `1h` | The longest from writing a fragment until the catalog has it. **If uploads can take longer, raise it.** |
 | `--skew TIME` | `1m` | The most by which a node's clock and the catalog's differ. |
 | `--target N` | `1` | An object that has all of its copies is still queued if it can't survive N rack failures. |
+| `--max-uncataloged PERCENT` | `20` | The run is refused if more than this share of the listings' fragment lines would be abandoned as `uncataloged`. It's a whole number from 0 to 100. |
 
 It exits with 0 when the report is written, whatever that says, with 1 for bad input, which leaves
 the last report as it was, with 2 for a bad command line, and with 3 if it can't read or write.
@@ -125,6 +126,7 @@ The proofs run from the records that were read to the lines that are queued or c
   generation, or any other unless enough of the current one was listed to rebuild it without a
   possibly moved copy. Every other copy is abandoned just when no copy of its generation was written
   after the dump began, or within the grace and the skew before that.
+- No report calls more than the allowed share of the listed copies uncataloged.
 
 **Lost and unknown fragments**
 - A fragment that the catalog puts on a silent node is never lost. That copy is unknown, unless the

@@ -4,7 +4,7 @@ import server/scenarios {
   write_file,
 }
 import ./history { History, history_options, random_history }
-import ./model { random_world }
+import ./model { World, random_world }
 import ./uploads { random_uploads, uploads_options }
 
 const catalog: [u8] = embed "../example/catalog.tsv"
@@ -15,6 +15,7 @@ const b1: [u8] = embed "../example/listings/b1.list"
 const c1: [u8] = embed "../example/listings/c1.list"
 
 const command = "--catalog catalog --nodes nodes --listings in --out out"
+const any_share = "--max-uncataloged 100"
 
 fn with_example(scene: fn()) {
   scenarios.run(
@@ -102,6 +103,9 @@ test "the options" with scenarios {
     expect run_command("{command} --grace=-1h").exit_code == 2
     expect run_command("{command} --skew=-1s").exit_code == 2
     expect run_command("{command} --target=-1").exit_code == 2
+    for share in ["-1", "101", "20.5", "20%", ""] {
+      expect run_command("{command} --max-uncataloged={share}").exit_code == 2
+    }
   })
 }
 
@@ -156,13 +160,23 @@ test "an input is never overwritten" with scenarios {
   })
 }
 
+fn expect_as_modeled(world: World) {
+  for (name, text) in world.files() { write_file(name, text) }
+  if world.refusal() is some(message) {
+    expect refusal(world.options()).contains(message)
+    return
+  }
+
+  expect run_command("{command} {world.options()}") == CommandResult { stdout: world.summary() }
+  expect read_file("out/repairs.tsv") == world.repairs()
+  expect read_file("out/abandoned.tsv") == world.abandoned()
+}
+
 test "both files and the summary match the model's" (seed: u64) with scenarios {
   world = random_world(seed)
   scenarios.run(main, autostart: false, () => {
-    for (name, text) in world.files() { write_file(name, text) }
-    expect run_command("{command} {world.options()}") == CommandResult { stdout: world.summary() }
-    expect read_file("out/repairs.tsv") == world.repairs()
-    expect read_file("out/abandoned.tsv") == world.abandoned()
+    expect_as_modeled(World { ..world, max_uncataloged: 100 })
+    expect_as_modeled(world)
   })
 }
 
@@ -176,7 +190,8 @@ test "whatever fails, an output file is the old one or the new one" with scenari
 }
 
 // Nodes b1 and c1 lose all that they had, so the old generation of budget.xls, which the example
-// calls abandoned, is no longer safe to remove. Node c1 also has 50 leftovers.
+// calls abandoned, is no longer safe to remove. Node c1 also has 50 leftovers, which need
+// `any_share`.
 fn lose_budget() {
   leftovers = List.filled_by(50, number => "junk{number.zero_pad(2)} 1 0 OLD\n").join("")
   write_fields("in/b1.list", "listing b1 T09:20:00Z\nend 0\n")
@@ -190,7 +205,7 @@ test "a disk with room for only the queue leaves the last report as it was" with
 
     lose_budget()
     main_host().edit_disk(disk => { disk.free_bytes = 1000 })
-    expect run_command(command).exit_code == 3
+    expect run_command("{command} {any_share}").exit_code == 3
     expect (rows("repairs"), rows("abandoned")) == before
   })
 }
@@ -200,7 +215,7 @@ fn report_in(folder: Str) -> (Text?, Text?) {
 }
 
 // Leaves the example's report in out/, and changes the input. Returns that report and the next.
-fn old_and_new_reports(options: Str = "") -> ((Text?, Text?), (Text?, Text?)) {
+fn old_and_new_reports(options: Str) -> ((Text?, Text?), (Text?, Text?)) {
   expect run_command(command).exit_code == 0
   lose_budget()
   expect run_command("{command.replace("--out out", "--out new")} {options}").exit_code == 0
@@ -208,7 +223,7 @@ fn old_and_new_reports(options: Str = "") -> ((Text?, Text?), (Text?, Text?)) {
 }
 
 test "however little room there is, a run replaces both files or neither" with scenarios {
-  options = each("", "--grace 200h")  // Either file may be the longer one.
+  options = each(any_share, "{any_share} --grace 200h")  // Either file may be the longer one.
   with_example(() => {
     (before, after) = old_and_new_reports(options)
     needed = (after.0 else "").size + (after.1 else "").size
@@ -226,8 +241,8 @@ test "however little room there is, a run replaces both files or neither" with s
 
 test "whatever fails, a new queue never has an old abandoned list beside it" with scenarios {
   with_example(() => {
-    (before, after) = old_and_new_reports()
-    simulate(() => { _ = run_command(command) })
+    (before, after) = old_and_new_reports(any_share)
+    simulate(() => { _ = run_command("{command} {any_share}") })
     expect [before, (before.0, after.1), after].has(report_in("out"))
   })
 }
@@ -261,15 +276,24 @@ test "a damaged input never panics, and a cut one never adds to what's lost or a
   })
 }
 
-// Runs the command on nodes a to d, which have a rack each, and returns its summary. Fields are
-// written with spaces, T stands for the day of the dump, and OLD and OLDER for times long before.
-fn run_four_nodes(entries: [Str], listings: [Str; 4]) -> Text {
-  write_fields("nodes", "a r1\nb r2\nc r3\nd r4\n")
-  write_fields("catalog", "catalog T09:00:00Z\n{entries.join("\n")}\nend {entries.size}\n")
-  for at, node in ["a", "b", "c", "d"] {
-    write_fields("in/{node}.list", "listing {node} {listings[at]}")
+// Writes a node for each listing: a, b and so on, with a rack each. Fields are written with spaces,
+// T stands for the day of the dump, and OLD and OLDER for times long before.
+fn write_cluster(entries: [Str], listings: [Str]) {
+  var roster = ""
+  for at, listing in listings {
+    node = ["a", "b", "c", "d", "e"][at]
+    roster.add("{node} r{at + 1}\n")
+    write_fields("in/{node}.list", "listing {node} {listing}")
   }
 
+  write_fields("nodes", roster)
+  lines = entries.map(entry => "{entry}\n").join("")
+  write_fields("catalog", "catalog T09:00:00Z\n{lines}end {entries.size}\n")
+}
+
+// Runs the command on such a cluster, and returns its summary.
+fn run_four_nodes(entries: [Str], listings: [Str; 4]) -> Text {
+  write_cluster(entries, listings)
   result = run_command(command)
   expect result.exit_code == 0
   result.stdout
@@ -283,13 +307,14 @@ fn write_fields(path: Str, text: Str) {
   write_file(path, dated.replace(" ", "\t"))
 }
 
-fn four_node_summary(
+fn summary_of(
   queued: Str,
-  unknown: Int,
+  unknown: Int = 0,
   oldest: Str = "07:00",
   listed: Str = "4 of 4",
   unconfirmed: Int = 0,
   lost: Int = 0,
+  abandoned: Int = 0,
   held_back: Int = 0,
 ) -> Text {
   """
@@ -302,7 +327,7 @@ fn four_node_summary(
     fragments lost: {lost}
     copies unknown: {unknown}
     copies too new for their listing: 0
-    copies abandoned: 0
+    copies abandoned: {abandoned}
     copies unused, but not safe to remove: {held_back}
 
     """
@@ -320,7 +345,7 @@ test "a moved fragment isn't counted in the rack that it left" with scenarios {
       ],
     )
     expect rows("repairs") == ["0 1 1 x 1 - 0@a - - -"] and rows("abandoned").is_empty()
-    expect summary == four_node_summary(queued: "1 of 1", unknown: 1)
+    expect summary == summary_of(queued: "1 of 1", unknown: 1)
   })
 }
 
@@ -336,7 +361,7 @@ test "a move to an empty rack queues nothing" with scenarios {
       ],
     )
     expect rows("repairs").is_empty() and rows("abandoned").is_empty()
-    expect summary == four_node_summary(queued: "0 of 1", unknown: 1)
+    expect summary == summary_of(queued: "0 of 1", unknown: 1)
   })
 }
 
@@ -352,7 +377,7 @@ test "a copy counts if its listing began more than the skew after the move" with
       ],
     )
     expect rows("repairs") == ["0 1 1 x 1 - 0@a - - -"] and rows("abandoned").is_empty()
-    expect summary == four_node_summary(queued: "1 of 2", unknown: 1, oldest: "08:01")
+    expect summary == summary_of(queued: "1 of 2", unknown: 1, oldest: "08:01")
   })
 }
 
@@ -370,7 +395,7 @@ test "a possibly moved copy isn't lost, and gets nothing removed" with scenarios
     expect rows("abandoned").is_empty()
     expect rows("repairs") == ["-1 0 -1 x 2 2 0@a 0@d,2@c - -"]
     expect summary
-      == four_node_summary(queued: "1 of 1", unknown: 1, unconfirmed: 1, lost: 1, held_back: 1)
+      == summary_of(queued: "1 of 1", unknown: 1, unconfirmed: 1, lost: 1, held_back: 1)
   })
 }
 
@@ -386,7 +411,7 @@ test "a copy counts if the catalog still names it, or only another fragment move
       ],
     )
     expect rows("repairs").is_empty() and rows("abandoned").is_empty()
-    expect summary == four_node_summary(queued: "0 of 2", unknown: 0)
+    expect summary == summary_of(queued: "0 of 2", unknown: 0)
   })
 }
 
@@ -403,7 +428,7 @@ test "a move is judged by when the listing began, even if it stopped early" with
     )
     expect rows("repairs") == ["0 1 1 x 1 - 0@a - - -"] and rows("abandoned").is_empty()
     listed = "2 of 4\n  stopped early: a\n  stopped early: d"
-    expect summary == four_node_summary(queued: "1 of 2", unknown: 1, listed: listed)
+    expect summary == summary_of(queued: "1 of 2", unknown: 1, listed: listed)
   })
 }
 
@@ -461,7 +486,7 @@ test "while writes go on, nothing that will be needed is abandoned, and nothing 
   uploads = random_uploads(seed)
   scenarios.run(main, autostart: false, () => {
     for (name, text) in uploads.files() { write_file(name, text) }
-    result = run_command("{command} {uploads_options}")
+    result = run_command("{command} {uploads_options} {any_share}")
     expect result.exit_code == 0 and result.stdout.contains("fragments lost: 0\n")
     for row in rows("abandoned") {
       [_, some(object), some(generation), ..] =
@@ -517,5 +542,49 @@ test "an empty catalog doesn't get the cluster wiped" with scenarios {
     expect refusal()
       == "reconcile: 13 of the 16 listed copies would be abandoned as uncataloged, "
         + "but --max-uncataloged allows 20%. Is this the right catalog?\n"
+  })
+}
+
+const listings_of_x = [
+  "T09:00:00Z\nx 1 0 OLD\nend 1\n",
+  "T09:00:00Z\nx 1 1 OLD\nend 1\n",
+  "T09:00:00Z\nx 1 2 OLD\nend 1\n",
+]
+
+test "every copy is only called uncataloged if the user allows it" with scenarios {
+  scenarios.run(main, autostart: false, () => {
+    write_cluster([], listings_of_x)
+    expect refusal(each("", "--max-uncataloged 99")).contains("--max-uncataloged")
+    expect run_command("{command} {any_share}") == CommandResult {
+      stdout: summary_of(queued: "0 of 0", oldest: "09:00", listed: "3 of 3", abandoned: 3),
+    }
+  })
+}
+
+test "exactly the share passes, and other unused copies count only in the total" with scenarios {
+  scenarios.run(main, autostart: false, () => {
+    write_cluster(
+      ["x 2 1 OLD a b"],
+      [
+        "T09:00:00Z\ngone 1 0 OLD\nx 2 0 OLD\nend 2\n",
+        "T09:00:00Z\nupload 1 0 T09:00:00Z\nx 2 1 OLD\nend 2\n",
+        "T09:00:00Z\nx 1 0 OLDER\nend 1\n",
+      ],
+    )
+    expect run_command(command) == CommandResult {
+      stdout: summary_of(
+        queued: "0 of 1",
+        oldest: "09:00",
+        listed: "3 of 3",
+        abandoned: 2,
+        held_back: 1,
+      ),
+    }
+
+    expect rows("abandoned") == [
+      "a gone 1 0 2027-01-01T00:00:00.000Z uncataloged",
+      "c x 1 0 2026-12-31T00:00:00.000Z superseded",
+    ]
+    expect refusal("--max-uncataloged 19").contains(" 1 of the 5 ")
   })
 }

@@ -25,6 +25,7 @@ pub data World {
   grace: Int,
   skew: Int,
   target: Int,
+  max_uncataloged: Int,
 }
 
 // Mostly long ago, and otherwise near the times that the rules compare with.
@@ -96,10 +97,13 @@ pub fn random_world(seed: u64) -> World {
     grace: [0, 3, 5][rng.below(3)],
     skew: rng.below(3),
     target: rng.below(3),
+    max_uncataloged: [0, 10, 20, 25, 50][rng.below(5)],
   }
 }
 
-pub fn World.options(self) -> Text { "--grace {@grace}m --skew {@skew}m --target {@target}" }
+pub fn World.options(self) -> Text {
+  "--grace {@grace}m --skew {@skew}m --target {@target} --max-uncataloged {@max_uncataloged}"
+}
 
 fn clock(minute: Int) -> Text { "2027-01-07T00:{minute.zero_pad(2)}:00.000Z" }
 
@@ -262,6 +266,17 @@ pub fn World.abandoned(self) -> Text {
   }
 
   text
+}
+
+// If the run is refused, returns a part of the message.
+pub fn World.refusal(self) -> Text? {
+  uncataloged = @abandoned().count("\tuncataloged\n")
+  listed = @machines.sum(machine => machine.stored.size)
+  if uncataloged > listed * @max_uncataloged / 100 {
+    " {uncataloged} of the {listed} "
+  } else {
+    none
+  }
 }
 
 pub fn World.summary(self) -> Text {

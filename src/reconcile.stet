@@ -3,6 +3,7 @@ import io
 import ./abandoned
 import ./cluster { Node, Object, Timing }
 import ./merge { Merge }
+import ./records { BadInput }
 import ./repair_queue { Queued, RepairQueue }
 import ./repairs
 import ./report
@@ -105,6 +106,9 @@ pub fn reconcile(
 
   var summary = Summary(timing.dump_began, merge.nodes())
   while merge.next() is some(object) {
+    invariant summary.uncataloged == uncataloged_lines()
+    invariant summary.listed == listed_copies()
+
     nodes = merge.nodes()
     summary.add_abandoned(object, list_abandoned(object, timing, nodes, write_abandoned))
 
@@ -118,7 +122,18 @@ pub fn reconcile(
     summary.add_assessment(assessment, is_queued)
   }
 
+  refuse_wrong_catalog(summary.uncataloged, summary.listed, max_uncataloged)
   summary
+}
+
+// An empty catalog, or another cluster's, would have nearly every copy removed.
+fn refuse_wrong_catalog(uncataloged: Size, listed: Size, max_uncataloged: Percent) {
+  if 100 * uncataloged > max_uncataloged * listed {
+    fail BadInput {
+      message: "{uncataloged} of the {listed} listed copies would be abandoned as uncataloged, "
+        + "but --max-uncataloged allows {max_uncataloged}%. Is this the right catalog?",
+    }
+  }
 }
 
 // Writes a line for each of the object's abandoned copies, and returns how many there are.
@@ -134,7 +149,16 @@ fn list_abandoned(
     }
   }
 
+  claim if succeeds {
+    uncataloged_lines() == if object.entry is none { result } else { 0 }
+  }
+
   copies = abandoned.abandoned_copies(object, timing)
-  for sighting in copies { write(report.abandoned_line(object, sighting, nodes)) }
+  for at, sighting in copies {
+    invariant uncataloged_lines() == if object.entry is none { at } else { 0 }
+
+    write(report.abandoned_line(object, sighting, nodes))
+  }
+
   copies.size
 }

@@ -16,6 +16,9 @@ pub type Summary {
   too_new: Size = 0,
   abandoned: Size = 0,
   held_back: Size = 0,
+  // The copies that were listed, and those abandoned as uncataloged. These two aren't printed.
+  pub readonly listed: Size = 0,
+  pub readonly uncataloged: Size = 0,
 }
 
 pub fn Summary.new(dump_began: Moment, nodes: [Node]) -> Summary {
@@ -46,6 +49,8 @@ pub fn Summary.add_abandoned(edit self, object: Object, abandoned: Size) {
 
   @abandoned += abandoned
   @held_back += unused - abandoned
+  @listed += object.sightings.size
+  if object.entry is none { @uncataloged += abandoned }
 }
 
 pub fn Summary.text(self, nodes: [Node], answers: [Answer]) -> Text {

@@ -588,3 +588,12 @@ test "exactly the share passes, and other unused copies count only in the total"
     expect refusal("--max-uncataloged 19").contains(" 1 of the 5 ")
   })
 }
+
+test "a listing that's left from last month doesn't hide its node's losses" with scenarios {
+  with_example(() => {
+    edit_file("in/b1.list", "b1\t2027-01-07", "b1\t2026-12-07")
+    summary = run_command(command).stdout
+    expect rows("repairs").has("-1 0 -1 thesis.pdf 3 2 1@b1 2@c1 - -")
+    expect summary.contains("nodes fully listed: 3 of 5\n  set aside: b1\n  silent: d1\n")
+  })
+}

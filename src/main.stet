@@ -13,13 +13,14 @@ import ./report
 // Reconciles a storage catalog with its nodes' disk listings. Writes a repair queue, repairs.tsv,
 // and a list of fragments that are safe to remove, abandoned.tsv. It removes nothing itself.
 data Options {
-  catalog: cli.File,   // the catalog dump
-  nodes: cli.File,     // each node and its rack
-  listings: cli.File,  // the folder that has NODE.list for each node that answered
-  out: cli.File,       // the folder to write in
-  grace: Margin = 1h,  // the longest from writing a fragment until the catalog has it
-  skew: Margin = 1m,   // the most by which a node's clock and the catalog's differ
-  target: Size = 1,    // also queue whole objects that can't survive N rack failures
+  catalog: cli.File,     // the catalog dump
+  nodes: cli.File,       // each node and its rack
+  listings: cli.File,    // the folder that has NODE.list for each node that answered
+  out: cli.File,         // the folder to write in
+  grace: Margin = 1h,    // the longest from writing a fragment until the catalog has it
+  skew: Margin = 1m,     // the most by which a node's clock and the catalog's differ
+  window: Margin = 12h,  // set aside a listing that began further than this from the dump
+  target: Size = 1,      // also queue whole objects that can't survive N rack failures
   // refuse to abandon more than this share of the listed copies as uncataloged
   max_uncataloged: Percent = 20,
 }
@@ -53,6 +54,8 @@ fn run(options: Options) {
       == (merge.dump_began, options.grace, options.skew, options.target, options.max_uncataloged)
   }
 
+  claim before reconcile(merge, _, _, _, _, _) { merge.window == options.window }
+
   // The queue isn't written, and the run doesn't succeed, unless all of the input has been read.
   claim before write_queue(_, _) { reconcile returned _ }
   claim if succeeds { reconcile returned _ and write_queue returned _ }
@@ -74,7 +77,12 @@ fn run(options: Options) {
     }
   }
 
-  var merge = Merge.open(options.catalog.path(), options.nodes.path(), options.listings.path())
+  var merge = Merge.open(
+    options.catalog.path(),
+    options.nodes.path(),
+    options.listings.path(),
+    options.window,
+  )
   timing = Timing { dump_began: merge.dump_began, grace: options.grace, skew: options.skew }
 
   // The lock keeps two runs from leaving one file each.

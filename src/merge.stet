@@ -1,6 +1,6 @@
 // Reads the catalog and the listings in step, and gathers what they say of one object at a time.
 import io
-import ./cluster { Entry, Node, NodeId, Object, Sighting }
+import ./cluster { Entry, Margin, Node, NodeId, Object, Sighting }
 import ./formats { Malformed, Roster }
 import ./records { BadInput, Record, RecordFile, bad_line }
 
@@ -17,6 +17,8 @@ data Waiting { name: List<u8>, at: Size }
 
 pub unique type Merge {
   pub readonly dump_began: Moment,
+  // How far from then a time can be, and still belong with this dump.
+  pub readonly window: Margin,
   // How each node has answered. A listing counts as complete until it's found to stop early.
   pub readonly answers: List<Answer> = [],
   roster: Roster,
@@ -63,10 +65,15 @@ spec fn are_same_nodes(now: [Node], before: [Node]) -> Bool {
     and every id, was in before { now[id] == was or now[id] == Node { ..was, listed: none } }
 }
 
+spec fn Merge.is_in_window(self, time: Moment) -> Bool {
+  @dump_began - @window <= time <= @dump_began + @window
+}
+
 spec fn Merge.is_consistent(self) -> Bool {
   @catalog.position is some(:at_record | :finished)
     and is_heap_of(@waiting.items(), @cursors)
     and marks_silent_nodes(@roster.nodes, @cursors)
+    and every cursor in @cursors { @is_in_window(cursor.began) }
 }
 
 spec fn is_up_to(name: [u8], latest: [u8]?) -> Bool { latest is some(limit) and name <= limit }
@@ -144,8 +151,8 @@ fn refuse_unknown_listings(folder: Path, roster: Roster) {
   }
 }
 
-pub fn Merge.open(catalog_path: Path, nodes_path: Path, listings: Path) -> Merge {
-  claim if succeeds { result.is_in_step() }
+pub fn Merge.open(catalog_path: Path, nodes_path: Path, listings: Path, window: Margin) -> Merge {
+  claim if succeeds { result.is_in_step() and result.window == window }
 
   // The dump began when its header says.
   claim if succeeds {
@@ -169,7 +176,7 @@ pub fn Merge.open(catalog_path: Path, nodes_path: Path, listings: Path) -> Merge
     fail catalog.error(e.message)
   }
 
-  var merge = Merge { dump_began, roster, catalog }
+  var merge = Merge { dump_began, window, roster, catalog }
   merge.advance_catalog()
   for node in 0..merge.roster.nodes.size {
     answer = merge.open_listing(node, listings)
@@ -304,6 +311,15 @@ pub fn Merge.next(edit self) -> Object? {
 
   // Nothing else about a node changes.
   claim if succeeds { are_same_nodes(@nodes(), (old self).nodes()) }
+
+  // Only a listing from within the window can show a copy, or that its node lacks one.
+  claim (@dump_began, @window) == (old @dump_began, old @window)
+  claim if succeeds {
+    (every cursor in @cursors { @is_in_window(cursor.began) })
+      and every node in @nodes() {
+        if node.listed is some(began) { @is_in_window(began) }
+      }
+  }
 
   // It only runs out when every file has, and the catalog has closed with its end line.
   claim if succeeds and result is none { @is_finished() and @latest == old @latest }

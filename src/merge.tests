@@ -18,7 +18,7 @@ fn write_cluster() {
 // Describes each object by its name, a * if it's in the catalog, the nodes that listed it, and a ?
 // for each silent node.
 fn merged() -> Text {
-  var merge = Merge.open("catalog", "nodes", "in"), objects = List<Text>()
+  var merge = Merge.open("catalog", "nodes", "in", window: 12h), objects = List<Text>()
   while merge.next() is some(object) {
     star = if object.entry is none { "" } else { "*" }
     holders = object.sightings.map(sighting => merge.nodes()[sighting.node].name).join("")

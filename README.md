@@ -35,6 +35,7 @@ a2    deleted.tmp  1           0      2027-01-02T08:00:00.000Z  uncataloged
 |-|-|-|
 | `--grace TIME` | `1h` | The longest from writing a fragment until the catalog has it. **If uploads can take longer, raise it.** |
 | `--skew TIME` | `1m` | The most by which a node's clock and the catalog's differ. |
+| `--window TIME` | `12h` | A listing that began more than this before or after the dump began is set aside. The skew isn't added. |
 | `--target N` | `1` | An object that has all of its copies is still queued if it can't survive N rack failures. |
 | `--max-uncataloged PERCENT` | `20` | The run is refused if more than this share of the listings' fragment lines would be abandoned as `uncataloged`. It's a whole number from 0 to 100. |
 
@@ -68,6 +69,9 @@ placed later, write `n7@TIME`.
 
 The end line, with its newline, shows that a file is whole. A catalog without it is refused. A node
 with no listing is silent, and one whose listing stops early is silent from its last object on.
+
+A listing that began outside the window is *set aside*. Nothing past its header is checked or
+counted, and its node is silent, as if it had no listing. The summary says `set aside: NODE`.
 
 ## Output
 Both files are written in full before either is replaced, so running out of room for them leaves the
@@ -118,6 +122,8 @@ The proofs run from the records that were read to the lines that are queued or c
   its name, and no other. No record is skipped.
 - When an object is judged, a node is silent just when it has no open listing that's finished or has
   got past that object. Merging changes no node's rack.
+- A listing is set aside just when its header's time is outside the window. Nothing past that header
+  is refused, and the listing adds no copy, and leaves its node silent, as a missing one does.
 - Neither file is replaced, and the run doesn't succeed, unless the catalog closed with an end line
   that counts all of its records, and no line was refused.
 

@@ -103,6 +103,8 @@ test "the options" with scenarios {
     expect run_command("{command} --grace=-1h").exit_code == 2
     expect run_command("{command} --skew=-1s").exit_code == 2
     expect run_command("{command} --target=-1").exit_code == 2
+    expect run_command("{command} --window=-1s").exit_code == 2
+    expect run_command("{command} --window soon").exit_code == 2
     for share in ["-1", "101", "20.5", "20%", ""] {
       expect run_command("{command} --max-uncataloged={share}").exit_code == 2
     }
@@ -160,8 +162,9 @@ test "an input is never overwritten" with scenarios {
   })
 }
 
-fn expect_as_modeled(world: World) {
-  for (name, text) in world.files() { write_file(name, text) }
+fn expect_as_modeled(given: World) {
+  for (name, text) in given.files() { write_file(name, text) }
+  world = given.believed()
   if world.refusal() is some(message) {
     expect refusal(world.options()).contains(message)
     return
@@ -175,6 +178,7 @@ fn expect_as_modeled(world: World) {
 test "both files and the summary match the model's" (seed: u64) with scenarios {
   world = random_world(seed)
   scenarios.run(main, autostart: false, () => {
+    expect_as_modeled(World { ..world, max_uncataloged: 100, window: 60 })  // All is believed.
     expect_as_modeled(World { ..world, max_uncataloged: 100 })
     expect_as_modeled(world)
   })
@@ -301,7 +305,8 @@ fn run_four_nodes(entries: [Str], listings: [Str; 4]) -> Text {
 
 fn write_fields(path: Str, text: Str) {
   dated = text
-    .replace("T", "2027-01-07T")
+    .replace(" T", " 2027-01-07T")
+    .replace("@T", "@2027-01-07T")
     .replace("OLDER", "2026-12-31T00:00:00Z")
     .replace("OLD", "2027-01-01T00:00:00Z")
   write_file(path, dated.replace(" ", "\t"))
@@ -595,5 +600,46 @@ test "a listing that's left from last month doesn't hide its node's losses" with
     summary = run_command(command).stdout
     expect rows("repairs").has("-1 0 -1 thesis.pdf 3 2 1@b1 2@c1 - -")
     expect summary.contains("nodes fully listed: 3 of 5\n  set aside: b1\n  silent: d1\n")
+  })
+}
+
+test "a listing is set aside if it began more than the window from the dump, either way"
+    with scenarios {
+  scenarios.run(main, autostart: false, () => {
+    write_cluster(
+      ["x 1 4 OLD a b c d e"],
+      [
+        "2027-01-06T21:00:00Z\nx 1 0 OLD\nend 1\n",
+        "2027-01-06T20:59:59Z\ngone 1 0 OLD\nx 1 1 OLD\nend 2\n",
+        "T21:00:00Z\nend 0\n",
+        "T21:00:01Z\nx 1 3 OLD\nnot a line\n",
+        "T09:00:00Z\nx 1 4 OLD\nend 1\n",
+      ],
+    )
+    listed = "3 of 5\n  set aside: b\n  set aside: d"
+    summary = summary_of(
+      queued: "1 of 1",
+      unknown: 2,
+      oldest: "21:00",
+      listed: listed,
+      unconfirmed: 1,
+      lost: 1,
+    )
+    expect run_command(command) == CommandResult { stdout: summary.replace("07T21", "06T21") }
+    expect rows("repairs") == ["-1 0 -2 x 1 2 1@b,3@d 2@c - -"] and rows("abandoned").is_empty()
+  })
+}
+
+test "whatever is in a listing that's set aside, the report is as if there were none" (
+  junk: List<u8>,
+) with scenarios {
+  body = each("", "cat.jpg\t1\t2\t2027-01-05T08:00:00Z\nend\t1\n", "end\t7\n", "z\na\n")
+  with_example(() => {
+    summary = run_command(command).stdout
+    without = report_in("out")
+    write_file("in/d1.list", concat(["listing\td1\t2026-12-07T09:00:00Z\n{body}", junk]))
+    expect run_command(command)
+      == CommandResult { stdout: summary.replace("silent:", "set aside:") }
+    expect report_in("out") == without
   })
 }

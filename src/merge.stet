@@ -6,7 +6,7 @@ import ./records { BadInput, Record, RecordFile, bad_line }
 
 const listing_suffix = ".list"
 
-pub type Answer = complete | silent | stopped_early
+pub type Answer = complete | silent | stopped_early | set_aside
 
 // The listing of a node that answered.
 unique type Cursor { node: NodeId, began: Moment, file: RecordFile }
@@ -213,6 +213,16 @@ fn Merge.open_listing(edit self, node: NodeId, folder: Path) -> Answer {
     }
   }
 
+  // A listing is set aside just when it began outside the window.
+  claim if succeeds {
+    (result == :set_aside)
+      == any formats.parse_listing_header(_, _) returned began { not @is_in_window(began) }
+  }
+
+  // Nothing past its header is then checked, and it leaves no more trace than a missing one does.
+  claim every formats.parse_listing_header(_, _) returned began { @is_in_window(began) or succeeds }
+  claim if succeeds and result != :complete { identical(self, old self) }
+
   name = @roster.nodes[node].name
   file_name = name + listing_suffix
   var file = RecordFile.open("{folder}/{file_name}") catch io.Error { reason: :missing, .. } {
@@ -221,6 +231,7 @@ fn Merge.open_listing(edit self, node: NodeId, folder: Path) -> Answer {
 
   if not file.next_whole_line() { return :silent }
   began = formats.parse_listing_header(file.line(), name) catch e { fail file.error(e.message) }
+  if max(began - @dump_began, @dump_began - began) > @window { return :set_aside }
   file.advance()
   if file.position == :cut_short { return :silent }
   if file.is_at_record() {
@@ -315,10 +326,9 @@ pub fn Merge.next(edit self) -> Object? {
   // Only a listing from within the window can show a copy, or that its node lacks one.
   claim (@dump_began, @window) == (old @dump_began, old @window)
   claim if succeeds {
-    (every cursor in @cursors { @is_in_window(cursor.began) })
-      and every node in @nodes() {
-        if node.listed is some(began) { @is_in_window(began) }
-      }
+    (every cursor in @cursors { @is_in_window(cursor.began) }) and every node in @nodes() {
+      if node.listed is some(began) { @is_in_window(began) }
+    }
   }
 
   // It only runs out when every file has, and the catalog has closed with its end line.

@@ -7,7 +7,15 @@ const rack_count = 4
 const object_names: List<Text> = ["B", "a", "a b", "end", "é"]
 
 data Stored { object: Text, generation: Int, index: Int, written: Int }
-data Machine { rack: Int, began: Int?, is_finished: Bool, stored: List<Stored> }
+
+data Machine {
+  rack: Int,
+  began: Int?,
+  is_finished: Bool,
+  stored: List<Stored>,
+  is_set_aside: Bool = false,
+}
+
 data Placement { index: Int, node: Int, placed: Int }
 
 data Record {
@@ -26,6 +34,7 @@ pub data World {
   skew: Int,
   target: Int,
   max_uncataloged: Int,
+  window: Int,
 }
 
 // Mostly long ago, and otherwise near the times that the rules compare with.
@@ -98,11 +107,13 @@ pub fn random_world(seed: u64) -> World {
     skew: rng.below(3),
     target: rng.below(3),
     max_uncataloged: [0, 10, 20, 25, 50][rng.below(5)],
+    window: 1 + rng.below(5),
   }
 }
 
 pub fn World.options(self) -> Text {
-  "--grace {@grace}m --skew {@skew}m --target {@target} --max-uncataloged {@max_uncataloged}"
+  "--grace {@grace}m --skew {@skew}m --window {@window}m "
+    + "--target {@target} --max-uncataloged {@max_uncataloged}"
 }
 
 fn clock(minute: Int) -> Text { "2027-01-07T00:{minute.zero_pad(2)}:00.000Z" }
@@ -140,6 +151,19 @@ pub fn World.files(self) -> List<(Text, Text)> {
   }
 
   files + [("nodes", nodes), ("catalog", catalog + "end\t{@records.size}\n"), ("in/README", "")]
+}
+
+// Returns the world without the listings that are set aside. The rules below take that one.
+pub fn World.believed(self) -> World {
+  machines = @machines.map(machine => {
+    if machine.began is some(began) and (began - dump_began).abs() > @window {
+      Machine { ..machine, began: none, stored: [], is_set_aside: true }
+    } else {
+      machine
+    }
+  })
+
+  World { ..self, machines }
 }
 
 fn World.has_recent(self, object: Str, generation: Int) -> Bool {
@@ -285,6 +309,8 @@ pub fn World.summary(self) -> Text {
     if machine.began is some(began) and (machine.is_finished or not machine.stored.is_empty()) {
       starts.push(began)
       if not machine.is_finished { unlisted.add("  stopped early: n{node}\n") }
+    } else if machine.is_set_aside {
+      unlisted.add("  set aside: n{node}\n")
     } else {
       unlisted.add("  silent: n{node}\n")
     }

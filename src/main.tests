@@ -643,3 +643,20 @@ test "whatever is in a listing that's set aside, the report is as if there were 
     expect report_in("out") == without
   })
 }
+
+test "a dump that's dated a year ahead doesn't get an upload abandoned" with scenarios {
+  with_example(() => {
+    expect run_command(command).exit_code == 0
+    edit_file("catalog", "catalog\t2027", "catalog\t2028")
+    expect refusal().contains("--window")
+  })
+}
+
+test "an object that's written in 9999 doesn't leave the queue" with scenarios {
+  with_example(() => {
+    expect run_command(command).exit_code == 0
+    edit_file("catalog", "thesis.pdf\t3\t2\t2027", "thesis.pdf\t3\t2\t9999")
+    message = refusal()
+    expect message.starts_with("reconcile: catalog:6: ") and message.contains("--window")
+  })
+}

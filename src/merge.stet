@@ -159,6 +159,12 @@ pub fn Merge.open(catalog_path: Path, nodes_path: Path, listings: Path, window: 
     last formats.parse_catalog_header(_) returned began and result.dump_began == began
   }
 
+  // If any listing says when it began, at least one bears that time out.
+  claim if succeeds {
+    formats.parse_listing_header never called
+      or any formats.parse_listing_header(_, _) returned began { result.is_in_window(began) }
+  }
+
   // A bad line is never passed over, or taken for a node's silence.
   claim if succeeds {
     Roster.add never failed
@@ -328,6 +334,13 @@ pub fn Merge.next(edit self) -> Object? {
   claim if succeeds {
     (every cursor in @cursors { @is_in_window(cursor.began) }) and every node in @nodes() {
       if node.listed is some(began) { @is_in_window(began) }
+    }
+  }
+
+  // No copy is taken to have been placed after the window, which would make it too new to lose.
+  claim if succeeds and result?.entry is some(entry) {
+    every homes in entry.fragments {
+      every home in homes { home.placed <= @dump_began + @window }
     }
   }
 

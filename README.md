@@ -35,7 +35,7 @@ a2    deleted.tmp  1           0      2027-01-02T08:00:00.000Z  uncataloged
 |-|-|-|
 | `--grace TIME` | `1h` | The longest from writing a fragment until the catalog has it. **If uploads can take longer, raise it.** |
 | `--skew TIME` | `1m` | The most by which a node's clock and the catalog's differ. |
-| `--window TIME` | `12h` | A listing that began more than this before or after the dump began is set aside. The skew isn't added. |
+| `--window TIME` | `12h` | How long before or after the dump began a listing can begin, and how long after it the catalog's times can be. Exactly that long passes, and the skew isn't added. |
 | `--target N` | `1` | An object that has all of its copies is still queued if it can't survive N rack failures. |
 | `--max-uncataloged PERCENT` | `20` | The run is refused if more than this share of the listings' fragment lines would be abandoned as `uncataloged`. It's a whole number from 0 to 100. |
 
@@ -72,6 +72,10 @@ with no listing is silent, and one whose listing stops early is silent from its 
 
 A listing that began outside the window is *set aside*. Nothing past its header is checked or
 counted, and its node is silent, as if it had no listing. The summary says `set aside: NODE`.
+
+The run is refused if some listing is set aside and no listing's header is within the window, or if
+the catalog has a WRITTEN or an `@TIME` that's after the window. A listed copy's WRITTEN is believed,
+however late it is. No answer depends on the clock of the machine that runs the command.
 
 ## Output
 Both files are written in full before either is replaced, so running out of room for them leaves the
@@ -124,6 +128,9 @@ The proofs run from the records that were read to the lines that are queued or c
   got past that object. Merging changes no node's rack.
 - A listing is set aside just when its header's time is outside the window. Nothing past that header
   is refused, and the listing adds no copy, and leaves its node silent, as a missing one does.
+- If any listing has a header, the run only goes on if one is within the window. No object is judged
+  that has a cataloged copy whose time is after the window. Refusing a late WRITTEN that no copy
+  takes its time from is only tested.
 - Neither file is replaced, and the run doesn't succeed, unless the catalog closed with an end line
   that counts all of its records, and no line was refused.
 

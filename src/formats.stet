@@ -59,6 +59,16 @@ fn parse_time(field: [u8]) -> Moment {
   time.parse(field) else fail malformed("{quoted(field)} isn't a time like 2027-01-07T09:30:00Z")
 }
 
+// Reads a WRITTEN or an @TIME of the catalog.
+fn parse_placed(field: [u8], window_end: Moment) -> Moment {
+  placed = parse_time(field)
+  if placed > window_end {
+    fail malformed("{quoted(field)} is more than --window after the dump began")
+  }
+
+  placed
+}
+
 fn parse_number(field: [u8], what: Str) -> u64 {
   field.to_u64() else fail malformed("{quoted(field)} isn't a valid {what}")
 }
@@ -90,7 +100,13 @@ pub fn parse_end(line: [u8]) -> u64? { (try line.strip_prefix("end\t")).to_u64()
 // Returns the name at the start of a catalog's line or a listing's.
 pub fn object_name(line: [u8]) -> [u8] { line.cut('\t').0 }
 
-pub fn parse_entry(line: [u8], roster: Roster) -> Entry {
+pub fn parse_entry(line: [u8], roster: Roster, window_end: Moment) -> Entry {
+  claim if succeeds {
+    every homes in result.fragments {
+      every home in homes { home.placed <= window_end }
+    }
+  }
+
   fields = line.split('\t').list()
   if fields.size < 5 or fields[0].is_empty() {
     fail malformed("expected OBJECT, GENERATION, NEEDED, WRITTEN and fragments, with tabs between")
@@ -98,8 +114,8 @@ pub fn parse_entry(line: [u8], roster: Roster) -> Entry {
 
   generation = parse_number(fields[1], "generation")
   needed = parse_number(fields[2], "number of fragments")
-  written = parse_time(fields[3])
-  fragments = fields[4..].map(field => parse_homes(field, written, roster))
+  written = parse_placed(fields[3], window_end)
+  fragments = fields[4..].map(field => parse_homes(field, written, roster, window_end))
   if not 1 <= needed <= fragments.size {
     fail malformed("NEEDED is {needed}, but has to be from 1 to {fragments.size}")
   }
@@ -108,13 +124,20 @@ pub fn parse_entry(line: [u8], roster: Roster) -> Entry {
 }
 
 // Reads a field such as "n1", "n1,n7@2027-01-07T09:30:00Z" or "-".
-fn parse_homes(field: [u8], written: Moment, roster: Roster) -> List<Home> {
+fn parse_homes(field: [u8], written: Moment, roster: Roster, window_end: Moment) -> List<Home> {
+  claim if succeeds and written <= window_end {
+    every home in result { home.placed <= window_end }
+  }
+
   if field == "-" { return [] }
 
   field.split(',').map(home => {
     (name, placed) = home.cut('@')
     node = roster.find(name) else fail malformed("the node {quoted(name)} isn't in the nodes file")
-    Home { node, placed: if placed is some(text) { parse_time(text) } else { written } }
+    Home {
+      node,
+      placed: if placed is some(text) { parse_placed(text, window_end) } else { written },
+    }
   })
 }
 

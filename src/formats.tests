@@ -2,6 +2,7 @@ import unicode
 import ./samples { minute, sighted }
 
 const start = "1970-01-01T00:00:00Z"
+const window_end = minute(60)
 
 fn sample_roster() -> Roster {
   var roster = Roster.new()
@@ -63,7 +64,8 @@ test "an object can be named end" {
 }
 
 test "a fragment has no home, one or several, each with its own time" {
-  entry = parse_entry("x y\t7\t2\t{start}\ta\t-\tb,c@1970-01-01T00:05:00Z", sample_roster())
+  entry =
+    parse_entry("x y\t7\t2\t{start}\ta\t-\tb,c@1970-01-01T00:05:00Z", sample_roster(), window_end)
   expect entry.generation == 7 and entry.needed == 2
   expect entry.fragments == [
     [Home { node: 0, placed: minute(0) }],
@@ -88,7 +90,16 @@ test "a bad line of the catalog is refused" {
     "x\t1\t1\t{start}\ta@",
   )
 
-  expect parse_entry(line, sample_roster()) fails Malformed { .. }
+  expect parse_entry(line, sample_roster(), window_end) fails Malformed { .. }
+}
+
+test "a time is refused just past the window's end, even if no copy has that time" {
+  line = each("TIME\ta", "TIME\t-", "TIME\ta@{start}", "{start}\ta@TIME", "{start}\ta\tb,c@TIME,a")
+  at_the_end = "x\t1\t1\t" + line.replace("TIME", "1970-01-01T01:00:00Z")
+  expect parse_entry(at_the_end, sample_roster(), window_end) succeeds
+  expect parse_entry(at_the_end, sample_roster(), window_end - 1us) fails Malformed {
+    message: "\"1970-01-01T01:00:00Z\" is more than --window after the dump began",
+  }
 }
 
 test "a line of a listing has exactly four fields" {

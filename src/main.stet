@@ -19,7 +19,7 @@ data Options {
   out: cli.File,         // the folder to write in
   grace: Margin = 1h,    // the longest from writing a fragment until the catalog has it
   skew: Margin = 1m,     // the most by which a node's clock and the catalog's differ
-  window: Margin = 12h,  // set aside a listing that began further than this from the dump
+  window: Margin = 12h,  // how far from the dump a time can be, and still be believed
   target: Size = 1,      // also queue whole objects that can't survive N rack failures
   // refuse to abandon more than this share of the listed copies as uncataloged
   max_uncataloged: Percent = 20,

@@ -660,3 +660,35 @@ test "an object that's written in 9999 doesn't leave the queue" with scenarios {
     expect message.starts_with("reconcile: catalog:6: ") and message.contains("--window")
   })
 }
+
+test "a dump that every listing disagrees with is refused, unless the window is widened"
+    with scenarios {
+  scenarios.run(main, autostart: false, () => {
+    write_cluster(["x 1 2 OLD a b c"], listings_of_x)
+    edit_file("catalog", "catalog\t2027", "catalog\t2028")
+    expect refusal()
+      == "reconcile: no listing began within --window of the dump, "
+        + "which began at 2028-01-07T09:00:00.000Z\n"
+    expect run_command("{command} --window 8760h").exit_code == 0
+  })
+}
+
+test "a header alone bears the dump out, and a cluster with no header needs none" with scenarios {
+  scenarios.run(main, autostart: false, () => {
+    write_cluster(["x 1 1 OLD a b"], ["OLD\n", "T09:00:00Z\n"])
+    expect run_command(command).stdout.contains("0 of 2\n  set aside: a\n  silent: b\n")
+
+    write_cluster(["x 1 1 OLD a b"], ["OLD\n", "T09:00:00Z"])
+    expect refusal().contains("--window")
+
+    write_cluster(["x 1 1 OLD a b"], ["OLD", "T09:00:00Z"])
+    expect run_command(command).stdout.contains("0 of 2\n  silent: a\n  silent: b\n")
+  })
+}
+
+test "an object that no node has isn't excused by a time in 9999" with scenarios {
+  scenarios.run(main, autostart: false, () => {
+    write_cluster(["x 1 2 9999-01-01T00:00:00Z a b c"], ["T09:00:00Z\nend 0\n"; 3])
+    expect refusal().contains("--window")
+  })
+}

@@ -6,7 +6,12 @@ import ./records { BadInput, Record, RecordFile, bad_line }
 
 const listing_suffix = ".list"
 
-pub type Answer = complete | silent | stopped_early | set_aside
+pub type Answer =
+  | complete
+  | stopped_early
+  | header_only  // Its listing stops before the first record.
+  | set_aside    // Its listing began outside the window.
+  | silent       // It has no listing, or not even a whole header.
 
 // The listing of a node that answered.
 unique type Cursor { node: NodeId, began: Moment, file: RecordFile }
@@ -98,10 +103,10 @@ spec fn is_read_from(sighting: Sighting, record: Record, node: NodeId, began: Mo
   formats.parse_sighting(record.line, node, began) returns parsed and parsed == sighting
 }
 
-spec fn is_entry_of(entry: Entry?, record: Record, roster: Roster) -> Bool {
+spec fn is_entry_of(entry: Entry?, record: Record, roster: Roster, window_end: Moment) -> Bool {
   opaque
 
-  formats.parse_entry(record.line, roster) returns parsed and entry == parsed
+  formats.parse_entry(record.line, roster, window_end) returns parsed and entry == parsed
 }
 
 // Each record that the listing passed since `latest` has this name, and is among the sightings.
@@ -185,8 +190,21 @@ pub fn Merge.open(catalog_path: Path, nodes_path: Path, listings: Path, window: 
   var merge = Merge { dump_began, window, roster, catalog }
   merge.advance_catalog()
   for node in 0..merge.roster.nodes.size {
+    invariant merge.dump_began == dump_began
+    invariant formats.parse_listing_header never called
+      or any answer in merge.answers { answer != :silent }
+    invariant (every answer in merge.answers { answer is :set_aside | :silent })
+      or any formats.parse_listing_header(_, _) returned began { merge.is_in_window(began) }
+
     answer = merge.open_listing(node, listings)
     merge.answers.push(answer)
+  }
+
+  // If every listing disagrees with the dump, it's likelier that the dump's time is wrong.
+  if merge.answers.has(:set_aside) and merge.answers.all(answer => answer is :set_aside | :silent) {
+    fail BadInput {
+      message: "no listing began within --window of the dump, which began at {dump_began}",
+    }
   }
 
   merge
@@ -239,7 +257,7 @@ fn Merge.open_listing(edit self, node: NodeId, folder: Path) -> Answer {
   began = formats.parse_listing_header(file.line(), name) catch e { fail file.error(e.message) }
   if max(began - @dump_began, @dump_began - began) > @window { return :set_aside }
   file.advance()
-  if file.position == :cut_short { return :silent }
+  if file.position == :cut_short { return :header_only }
   if file.is_at_record() {
     @waiting.push(Waiting { name: file.name, at: @cursors.size }, (a, b) => comes_first(a, b))
   }
@@ -296,7 +314,8 @@ pub fn Merge.next(edit self) -> Object? {
   claim if succeeds and result is some(object) {
     every record in @catalog.passed {
       is_up_to(record.name, old @latest)
-        or (record.name == object.name and is_entry_of(object.entry, record, old @roster))
+        or (record.name == object.name
+          and is_entry_of(object.entry, record, old @roster, @dump_began + @window))
     }
   }
 
@@ -396,7 +415,10 @@ fn Merge.take_sightings(edit self, name: [u8]) -> List<Sighting> {
 }
 
 fn Merge.take_entry(edit self, name: [u8]) -> Entry {
-  entry = formats.parse_entry(@catalog.line(), @roster) catch e { fail @catalog.error(e.message) }
+  entry = formats.parse_entry(@catalog.line(), @roster, @dump_began + @window) catch e {
+    fail @catalog.error(e.message)
+  }
+
   @advance_catalog()
   if @catalog.is_at_record() and @catalog.name == name {
     fail @catalog.error("the object {formats.quoted(name)} appears twice")

@@ -294,6 +294,18 @@ pub fn World.abandoned(self) -> Text {
 
 // If the run is refused, returns a part of the message.
 pub fn World.refusal(self) -> Text? {
+  if @machines.any(machine => machine.is_set_aside)
+      and @machines.all(machine => machine.began is none) {
+    return "no listing began within --window"
+  }
+
+  for at, record in @records {
+    times = [record.written] + record.homes.map(home => home.placed)
+    if times.first_where(time => time - dump_began > @window) is some(late) {
+      return "catalog:{at + 2}: \"{clock(late)}\" is more than --window"
+    }
+  }
+
   uncataloged = @abandoned().count("\tuncataloged\n")
   listed = @machines.sum(machine => machine.stored.size)
   if uncataloged > listed * @max_uncataloged / 100 {

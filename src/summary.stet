@@ -60,7 +60,7 @@ pub fn Summary.text(self, nodes: [Node], answers: [Answer]) -> Text {
   for node, answer in answers {
     match answer {
       :complete => {}
-      :silent => lines.push("  silent: {nodes[node].name}")
+      :silent | :header_only => lines.push("  silent: {nodes[node].name}")
       :set_aside => lines.push("  set aside: {nodes[node].name}")
       :stopped_early => lines.push("  stopped early: {nodes[node].name}")
     }

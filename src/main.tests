@@ -692,3 +692,10 @@ test "an object that no node has isn't excused by a time in 9999" with scenarios
     expect refusal().contains("--window")
   })
 }
+
+test "a nodes file without its last two bytes doesn't invent a rack" with scenarios {
+  with_example(() => {
+    edit_file("nodes", "rack-d\n", "rack-")
+    expect refusal() == "reconcile: nodes:5: the last line has no newline, so it may be cut short\n"
+  })
+}

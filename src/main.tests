@@ -699,3 +699,22 @@ test "a nodes file without its last two bytes doesn't invent a rack" with scenar
     expect refusal() == "reconcile: nodes:5: the last line has no newline, so it may be cut short\n"
   })
 }
+
+test "a nodes file is refused wherever it's cut, and accepted whole" with scenarios {
+  whole = concat([each("", "\u{feff}"), nodes.replace("\n", each("\n", "\r\n"))])
+  with_example(() => {
+    summary = run_command(command).stdout
+    for size in 0..whole.size {
+      cut = whole[..size]
+      write_file("nodes", cut)
+
+      // A cut between lines drops a node that the other files name.
+      is_between_lines = cut.is_empty() or cut.ends_with("\n")
+      expect refusal()
+        .contains(if is_between_lines { "isn't in the nodes file" } else { "newline" })
+    }
+
+    write_file("nodes", whole)
+    expect run_command(command) == CommandResult { stdout: summary }
+  })
+}

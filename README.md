@@ -50,6 +50,7 @@ overwrite.
 **The nodes file** has `NODE RACK` for every node, including those that didn't answer. A node's name
 has letters, digits and `. _ : -`. Racks are the same only if they're spelled the same, so a rack's
 name can't have a space at either end, or a character that can't be seen, such as a no-break space.
+It has no end line, but its last line has to end with a newline.
 
 **The catalog** has one line for each object, sorted by the bytes of its name:
 

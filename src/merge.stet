@@ -1,10 +1,13 @@
 // Reads the catalog and the listings in step, and gathers what they say of one object at a time.
 import io
+import streams
+import system
 import ./cluster { Entry, Margin, Node, NodeId, Object, Sighting }
 import ./formats { Malformed, Roster }
-import ./records { BadInput, Record, RecordFile, bad_line }
+import ./records { BadInput, Record, RecordFile, bad_line, next_line }
 
 const listing_suffix = ".list"
+const byte_order_mark = "\u{feff}"
 
 pub type Answer =
   | complete
@@ -132,17 +135,24 @@ fn read_roster(path: Path) -> Roster {
     every node in result.nodes { node.listed is none }
   }
 
-  reader = io.reader(path)
-  file_name = reader.name
-  var roster = Roster.new(), line_number = 0
-  reader.each_line(line => {
-    invariant every node in roster.nodes { node.listed is none }
-
-    line_number += 1
-    if not line.is_empty() {
-      roster.add(line) catch Malformed(e) { fail bad_line(file_name, line_number, e.message) }
+  var reader = io.reader(path), lines = streams.LineReader.new(system.no_limit)
+  var roster = Roster.new()
+  while next_line(edit lines, edit reader) {
+    // A cut inside a rack's name would invent a rack.
+    if not lines.line_with_ending().ends_with("\n") {
+      fail bad_line(
+        reader.name,
+        lines.number,
+        "the last line has no newline, so it may be cut short",
+      )
     }
-  })
+
+    var line = lines.line()
+    if lines.number == 1 { line = line.strip_prefix(byte_order_mark) else line }
+    if not line.is_empty() {
+      roster.add(line) catch Malformed(e) { fail bad_line(reader.name, lines.number, e.message) }
+    }
+  }
 
   roster
 }

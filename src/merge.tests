@@ -9,7 +9,7 @@ fn write(path: Path, text: Str) {
 
 fn write_cluster() {
   io.make_folders("in")
-  write("nodes", "a r1\n\nb r2")
+  write("nodes", "a r1\n\nb r2\n")
   write("catalog", "catalog T\nk 1 1 T a\nm 1 1 T b\nz 1 1 T a\nend 3\n")
   write("in/a.list", "listing a T\nj 1 0 T\nk 1 0 T\nk 2 0 T\nz 1 0 T\nend 4\n")
   write("in/b.list", "listing b T\nk 1 0 T\nzz 1 0 T\nend 2\n")

@@ -12,6 +12,11 @@ pub fn bad_line(file: Str, line_number: Int, message: Str) -> BadInput {
   BadInput { message: "{file}:{line_number}: {message}" }
 }
 
+// Returns false at the end of the file.
+pub fn next_line(edit lines: streams.LineReader, edit reader: io.Reader) -> Bool {
+  lines.next(() => reader.next()) catch streams.LineTooLong(_) { panic("lines have no limit") }
+}
+
 pub type Position = at_record | finished | cut_short
 
 pub data Record { name: List<u8>, line: List<u8> }
@@ -55,7 +60,7 @@ fn RecordFile.next_line(edit self) -> Bool {
 
   @passed = proof_only(@records())
   @position = none
-  @lines.next(() => @reader.next()) catch streams.LineTooLong(_) { panic("lines have no limit") }
+  next_line(edit @lines, edit @reader)
 }
 
 // Moves to the next line. One without a line ending doesn't count, since its writer may have

@@ -60,7 +60,8 @@ It has no end line, but its last line has to end with a newline.
 
 Any NEEDED different fragments rebuild the object, and all were in place by the time WRITTEN. A
 fragment's field names its nodes: `n1`, `n1,n7`, or `-` for none. For a copy that a repair or a move
-placed later, write `n7@TIME`.
+placed later, write `n7@TIME`. A node that's named twice in one field is one copy, which is reported
+where it was first named. It has the latest of its times, and a bare name's is WRITTEN.
 
 **A listing** is the file `NODE.list` in the listings folder, and is sorted in the same way:
 
@@ -143,6 +144,8 @@ The proofs run from the records that were read to the lines that are queued or c
 - No report calls more than the allowed share of the listed copies uncataloged.
 
 **Lost and unknown fragments**
+- A node that the catalog names twice for a fragment isn't read as two copies. That copy's time and
+  its place in the report are only tested.
 - A fragment that the catalog puts on a silent node is never lost. That copy is unknown, unless the
   node listed it before it stopped. A possibly moved copy keeps its fragment from being lost too.
 - An object may have been overwritten just when a later generation has a copy that was written after

@@ -107,6 +107,11 @@ pub fn parse_entry(line: [u8], roster: Roster, window_end: Moment) -> Entry {
     }
   }
 
+  // A node has one copy of a fragment, however often it's named.
+  claim if succeeds {
+    every homes in result.fragments { homes.all_distinct(home => home.node) }
+  }
+
   fields = line.split('\t').list()
   if fields.size < 5 or fields[0].is_empty() {
     fail malformed("expected OBJECT, GENERATION, NEEDED, WRITTEN and fragments, with tabs between")
@@ -129,16 +134,27 @@ fn parse_homes(field: [u8], written: Moment, roster: Roster, window_end: Moment)
     every home in result { home.placed <= window_end }
   }
 
+  claim if succeeds { result.all_distinct(home => home.node) }
+
   if field == "-" { return [] }
 
-  field.split(',').map(home => {
-    (name, placed) = home.cut('@')
+  var homes = List<Home>()
+  for mention in field.split(',') {
+    (name, time_field) = mention.cut('@')
     node = roster.find(name) else fail malformed("the node {quoted(name)} isn't in the nodes file")
-    Home {
-      node,
-      placed: if placed is some(text) { parse_placed(text, window_end) } else { written },
-    }
-  })
+    placed = if time_field is some(text) { parse_placed(text, window_end) } else { written }
+    add_home(edit homes, Home { node, placed })
+  }
+
+  homes
+}
+
+// A node that's named again is the same copy, which keeps its position and takes the later time.
+fn add_home(edit homes: List<Home>, home: Home) {
+  match homes.find_where(earlier => earlier.node == home.node) {
+    some(at) => homes[at].placed = max(homes[at].placed, home.placed)
+    none => homes.push(home)
+  }
 }
 
 pub fn parse_sighting(line: [u8], node: NodeId, listing_began: Moment) -> Sighting {

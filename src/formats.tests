@@ -74,6 +74,16 @@ test "a fragment has no home, one or several, each with its own time" {
   ]
 }
 
+test "a node that's named again stays where it was first named, and has its latest time" {
+  at = "1970-01-01T00:0"
+  field = "c@{at}9:00Z,a@{at}1:00Z,b@{at}2:00Z,a,b@{at}3:00Z,c"
+  expect parse_homes(field, minute(5), sample_roster(), window_end) == [
+    Home { node: 2, placed: minute(9) },
+    Home { node: 0, placed: minute(5) },
+    Home { node: 1, placed: minute(3) },
+  ]
+}
+
 test "a bad line of the catalog is refused" {
   line = each(
     "",

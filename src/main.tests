@@ -520,14 +520,14 @@ test "possibly moved copies come once each, after their fragment's other unknown
   })
 }
 
-test "a node that's named twice for a fragment is reported twice, but counts once" with scenarios {
+test "a node that's named twice for a fragment is reported once, and counts once" with scenarios {
   scenarios.run(main, autostart: false, () => {
     summary = run_four_nodes(
       ["x 1 2 OLD a,a d,d", "y 1 1 OLD b,b@T08:00:00Z"],
       ["T07:00:00Z\nx 1 0 OLD\nend 1\n", "T07:00:00Z\nend 0\n", "T07:00:00Z\nend 0\n", ""],
     )
-    expect rows("repairs") == ["-1 0 -1 x 1 - 1@d,1@d - - -", "0 0 0 y 1 - - 0@b 0@b -"]
-    expect summary.contains("copies unknown: 2\n")
+    expect rows("repairs") == ["-1 0 -1 x 1 - 1@d - - -", "0 0 0 y 1 - - - 0@b -"]
+    expect summary.contains("copies unknown: 1\ncopies too new for their listing: 1\n")
   })
 }
 

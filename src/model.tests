@@ -199,10 +199,12 @@ fn World.copies(self, record: Record) -> List<(Int, Int, State)> {
   var copies = List<(Int, Int, State)>()
   for home in record.homes {
     if @lists(record, home.index, home.node) { continue }
+    if copies.any(item => (item.0, item.1) == (home.index, home.node)) { continue }
+    mentions = record.homes.filter(each => (each.index, each.node) == (home.index, home.node))
     machine = @machines[home.node]
     got_past = machine.is_finished or machine.stored.any(item => item.object > record.object)
     state: State = if machine.began is some(began) and got_past and not @has_newer(record) {
-      if began - home.placed <= @skew { :too_new } else { :missing }
+      if mentions.any(each => began - each.placed <= @skew) { :too_new } else { :missing }
     } else {
       :unknown
     }

@@ -84,8 +84,8 @@ Both files are written in full before either is replaced, so running out of room
 last report as it was. abandoned.tsv is replaced first. A run that dies or fails just then leaves the
 new list beside the old queue, but a new queue never has an old list beside it.
 
-**repairs.tsv** has each object that has a lost fragment or an unknown or missing copy, or is under
-the target. It's sorted by its first four columns. A copy is written as `INDEX@NODE`.
+**repairs.tsv** has each object that has a lost fragment or an unknown, missing or unrecorded copy,
+or is under the target. It's sorted by its first four columns. A copy is written as `INDEX@NODE`.
 
 A listed copy of the current generation is *possibly moved* if the catalog doesn't name its node for
 that fragment, and has a copy of the fragment whose time (`@TIME`, or else WRITTEN) plus the skew is
@@ -101,7 +101,7 @@ listed, but doesn't by itself queue an object.
 | `unknown` | Copies on a silent node, or that an overwrite since the dump may have removed. A fragment's possibly moved copies come after those, in the nodes file's order. |
 | `missing` | Copies that aren't where the catalog says. The fragment may have another. |
 | `too_new` | Copies that were placed too late for their node's listing. The catalog's word is taken for them. |
-| `notes` | `newer-generation`: the object may have been overwritten since the dump. `lower-bound`: its duplicates were too tangled to search in some 50 ms, so it may survive more than the two numbers say. |
+| `notes` | `newer-generation`: the object may have been overwritten since the dump. `lower-bound`: its duplicates were too tangled to search in some 50 ms, so it may survive more than the two numbers say. `unrecorded`: the catalog has `-` for a fragment that a node listed. That copy counts, but readers can't find it. |
 
 An object that was deleted or moved after the dump looks damaged, and so does one whose overwrite no
 listing shows, so ask the live catalog before you repair it. It can also look safer than it is: **the
@@ -165,6 +165,8 @@ The proofs run from the records that were read to the lines that are queued or c
   is unknown on a silent node. If every fragment has a node in the catalog, and each of those copies
   was listed or is too new, the object is queued just when it's under the target, whatever other
   copies were listed. No object is queued twice.
+- An object is marked `unrecorded` just when a node listed a fragment of its current generation that
+  has no node in the catalog, and it's then queued.
 - The queue keeps each line once, under its own rank and in the order of the objects. Every rank is
   written out once, in order of `survives`, `at_best` and `spare`.
 

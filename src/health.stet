@@ -47,7 +47,7 @@ fn is_possibly_moved(sighting: Sighting, homes: [Home], skew: Duration) -> Bool 
     and homes.any(home => home.placed + skew >= sighting.listing_began)
 }
 
-spec fn is_copy_of(sighting: Sighting, entry: Entry, index: Int) -> Bool {
+pub spec fn is_copy_of(sighting: Sighting, entry: Entry, index: Int) -> Bool {
   sighting.generation == entry.generation
     and sighting.index == index
     and index < entry.fragments.size

@@ -319,6 +319,7 @@ fn summary_of(
   listed: Str = "4 of 4",
   unconfirmed: Int = 0,
   lost: Int = 0,
+  too_new: Int = 0,
   abandoned: Int = 0,
   held_back: Int = 0,
 ) -> Text {
@@ -331,7 +332,7 @@ fn summary_of(
       rebuildable only if unknown copies exist: {unconfirmed}
     fragments lost: {lost}
     copies unknown: {unknown}
-    copies too new for their listing: 0
+    copies too new for their listing: {too_new}
     copies abandoned: {abandoned}
     copies unused, but not safe to remove: {held_back}
 
@@ -716,5 +717,26 @@ test "a nodes file is refused wherever it's cut, and accepted whole" with scenar
 
     write_file("nodes", whole)
     expect run_command(command) == CommandResult { stdout: summary }
+  })
+}
+
+test "a node's latest time decides, and a copy that readers can't find is queued" with scenarios {
+  scenarios.run(main, autostart: false, () => {
+    write_cluster(
+      [
+        "w 1 2 OLD a@T09:00:00Z,a,a@T09:00:00Z b c",
+        "x 1 2 OLD a,a@T21:00:00Z b c",
+        "y 1 2 OLD a@T07:00:00Z,a b c",
+        "z 1 2 OLD - b c",
+      ],
+      [
+        "T09:00:00Z\nz 1 0 OLD\nend 1\n",
+        "T09:00:00Z\nw 1 1 OLD\nx 1 1 OLD\ny 1 1 OLD\nz 1 1 OLD\nend 4\n",
+        "T09:00:00Z\nw 1 2 OLD\nx 1 2 OLD\ny 1 2 OLD\nz 1 2 OLD\nend 4\n",
+      ],
+    )
+    summary = summary_of(queued: "2 of 4", oldest: "09:00", listed: "3 of 3", lost: 1, too_new: 2)
+    expect run_command(command) == CommandResult { stdout: summary }
+    expect rows("repairs") == ["0 0 0 y 1 0 - 0@a - -", "1 1 1 z 1 - - - - unrecorded"]
   })
 }

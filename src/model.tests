@@ -252,7 +252,8 @@ pub fn World.repairs(self) -> Text {
 
     survives = @survives(record, [:seen, :too_new])
     is_whole = lost.is_empty() and copies.all(item => item.2 is :seen | :too_new | :possibly_moved)
-    if is_whole and survives >= @target { continue }
+    is_unrecorded = copies.any(item => record.homes.all(home => home.index != item.0))
+    if is_whole and not is_unrecorded and survives >= @target { continue }
 
     var details = "{record.generation}\t{list(lost)}"
     columns: List<List<State>> = [[:unknown, :possibly_moved], [:missing], [:too_new]]
@@ -261,7 +262,10 @@ pub fn World.repairs(self) -> Text {
         + list(copies.filter(item => states.has(item.2)).map(item => "{item.0}@n{item.1}"))
     }
 
-    details += if @has_newer(record) { "\tnewer-generation" } else { "\t-" }
+    var notes = List<Text>()
+    if @has_newer(record) { notes.push("newer-generation") }
+    if is_unrecorded { notes.push("unrecorded") }
+    details += "\t" + list(notes)
     at_best = @survives(record, [:seen, :too_new, :unknown, :possibly_moved])
     spare = @fragments_left(record, [:seen, :too_new]) - record.needed
     rows.push((survives, at_best, spare, record.object, details))

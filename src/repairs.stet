@@ -17,6 +17,7 @@ pub data Assessment {
   rank: Rank,
   is_exact: Bool,
   may_be_overwritten: Bool,
+  has_unrecorded_copy: Bool,
 }
 
 // The fragment was seen in place, or the catalog placed it too late for that.
@@ -70,6 +71,15 @@ spec fn possibly_left(
 ) -> Int {
   range_list(0, entry.fragments.size).count(index => any id, node in nodes {
     health.may_exist(entry, sightings, nodes, timing, index, id) and not outage.racks.has(node.rack)
+  })
+}
+
+// Says whether a node listed a fragment that has no home, so that a reader can't find it.
+fn has_unrecorded_copy(entry: Entry, sightings: [Sighting]) -> Bool {
+  sightings.any(sighting => {
+    sighting.generation == entry.generation
+      and sighting.index < entry.fragments.size
+      and entry.fragments[Int(sighting.index)].is_empty()
   })
 }
 
@@ -128,6 +138,15 @@ pub fn assess(entry: Entry, sightings: [Sighting], nodes: [Node], timing: Timing
   }
 
   claim result.may_be_overwritten == health.has_newer_write(entry, sightings, timing)
+
+  // It's noted as unrecorded just when a fragment with no home was listed, and it's then queued.
+  claim result.has_unrecorded_copy == any index, homes in entry.fragments {
+    homes.is_empty() and any sighting in sightings { health.is_copy_of(sighting, entry, index) }
+  }
+
+  claim if result.has_unrecorded_copy {
+    every target: Size { result.needs_repair(target) }
+  }
 
   // Only the target can queue an intact object, whatever its moves left in other listings.
   claim if is_intact(entry, sightings, nodes, timing) {
@@ -212,6 +231,7 @@ pub fn assess(entry: Entry, sightings: [Sighting], nodes: [Node], timing: Timing
     },
     is_exact: worst.is_exact and best.is_exact,
     may_be_overwritten: health.may_be_overwritten(entry, sightings, timing),
+    has_unrecorded_copy: has_unrecorded_copy(entry, sightings),
   }
 }
 
@@ -225,7 +245,7 @@ pub fn Assessment.needs_repair(self, target: Size) -> Bool {
   // So is one that's under the target.
   claim if @rank.survives < target { result }
 
-  @rank.survives < target or @fragments.any(fragment => {
+  @rank.survives < target or @has_unrecorded_copy or @fragments.any(fragment => {
     fragment.is_lost() or not fragment.unknown.is_empty() or not fragment.missing.is_empty()
   })
 }

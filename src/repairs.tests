@@ -34,6 +34,18 @@ test "an object is queued if a copy isn't where the catalog says" {
   expect assessed(sample_entry([0, 1]), [sighted(0, 0), sighted(2, 1)]).needs_repair(0)
 }
 
+test "a listed copy of a fragment that has no home counts, but queues its object" {
+  var entry = sample_entry([0, 1, 2])
+  entry.fragments[0].clear()
+  others = [sighted(1, 1), sighted(2, 2)]
+  assessment = assessed(entry, others + [sighted(0, 0)])
+  expect assessment.rank == Rank { survives: 1, at_best: 1, spare: 1 }
+  expect assessment.has_unrecorded_copy and assessment.needs_repair(0)
+
+  stray = each(sighted(0, 0, generation: 1), sighted(0, 0, generation: 3), sighted(0, 3))
+  expect not assessed(entry, others + [stray]).has_unrecorded_copy
+}
+
 test "fewer failures come first, then the worse best case, then fewer spare fragments" {
   expect Rank { survives: 0, at_best: 5, spare: 5 } < Rank { survives: 1, at_best: 1, spare: 1 }
   expect Rank { survives: 0, at_best: 0, spare: 5 } < Rank { survives: 0, at_best: 1, spare: 0 }

@@ -19,6 +19,7 @@ pub fn repair_line(name: [u8], entry: Entry, assessment: Assessment, nodes: [Nod
 
   if assessment.may_be_overwritten { notes.push("newer-generation") }
   if not assessment.is_exact { notes.push("lower-bound") }
+  if assessment.has_unrecorded_copy { notes.push("unrecorded") }
 
   rank = assessment.rank
   details = [

@@ -17,4 +17,12 @@ test "an object whose search gave up is marked, and still ranked" {
   expect assessment.rank.survives > 0
   expect repair_line("wide", entry, assessment, nodes)
     .ends_with("\twide\t2\t-\t-\t-\t-\tlower-bound\n")
+
+  // It gets the other two notes if it's overwritten, and its first fragment has no home.
+  var homeless = copy entry
+  homeless.fragments[0].clear()
+  sightings.push(sighted(0, 0, generation: 3, written: 105))
+  with_notes = repairs.assess(homeless, sightings, nodes, sample_timing())
+  expect repair_line("wide", homeless, with_notes, nodes)
+    .ends_with("\tnewer-generation,lower-bound,unrecorded\n")
 }

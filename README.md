@@ -39,8 +39,9 @@ a2    deleted.tmp  1           0      2027-01-02T08:00:00.000Z  uncataloged
 | `--target N` | `1` | An object that has all of its copies is still queued if it can't survive N rack failures. |
 | `--max-uncataloged PERCENT` | `20` | The run is refused if more than this share of the listings' fragment lines would be abandoned as `uncataloged`. It's a whole number from 0 to 100. |
 
-It exits with 0 when the report is written, whatever that says, with 1 for bad input, which leaves
-the last report as it was, with 2 for a bad command line, and with 3 if it can't read or write.
+It exits with 0 when the report is written, whatever that says, with 1 for input that's bad or refused,
+which prints no summary and leaves the last report as it was, with 2 for a bad command line, and with
+3 if it can't read or write.
 
 ## Input
 In every file, fields are separated by one tab. Times are RFC 3339, as in `2027-01-07T09:00:00Z`.
@@ -78,6 +79,12 @@ counted, and its node is silent, as if it had no listing. The summary says `set 
 The run is refused if some listing is set aside and no listing's header is within the window, or if
 the catalog has a WRITTEN or an `@TIME` that's after the window. A listed copy's WRITTEN is believed,
 however late it is. No answer depends on the clock of the machine that runs the command.
+
+**Some wrong input is still believed:**
+- A wrong catalog, if it stays under `--max-uncataloged`. The copies that it leaves out can be called
+  abandoned.
+- A wrong time that's within the window. It can hide a loss, or get an upload called abandoned.
+- A misspelled rack. It counts as another rack, so `survives` can be too high.
 
 ## Output
 Both files are written in full before either is replaced, so running out of room for them leaves the
@@ -130,9 +137,8 @@ The proofs run from the records that were read to the lines that are queued or c
   got past that object. Merging changes no node's rack.
 - A listing is set aside just when its header's time is outside the window. Nothing past that header
   is refused, and the listing adds no copy, and leaves its node silent, as a missing one does.
-- If any listing has a header, the run only goes on if one is within the window. No object is judged
-  that has a cataloged copy whose time is after the window. Refusing a late WRITTEN that no copy
-  takes its time from is only tested.
+- If any listing has a header, the run only goes on if one is within the window. No cataloged copy is
+  judged by a time after the window. Refusing the line that has such a time is only tested.
 - Neither file is replaced, and the run doesn't succeed, unless the catalog closed with an end line
   that counts all of its records, and no line was refused.
 
@@ -176,7 +182,7 @@ checks. The proofs don't rule out a panic, or show that good input is accepted.
 
 **Only tested**
 - Reading: finding each node's listing, splitting a file into lines, and what a line's fields mean,
-  including the nodes' racks and the headers' times.
+  including the nodes' racks and the headers' times, and refusing a nodes file that's cut short.
 - Writing: the text of each output line, copying a rank's lines out of memory and the scratch file,
   passing the lines to their files, and the order in which the two files are replaced.
 - The summary, and that the search seldom gives up with `lower-bound`.

@@ -139,13 +139,9 @@ pub fn assess(entry: Entry, sightings: [Sighting], nodes: [Node], timing: Timing
 
   claim result.may_be_overwritten == health.has_newer_write(entry, sightings, timing)
 
-  // It's noted as unrecorded just when a fragment with no home was listed, and it's then queued.
+  // It's noted as unrecorded just when a fragment with no home was listed.
   claim result.has_unrecorded_copy == any index, homes in entry.fragments {
     homes.is_empty() and any sighting in sightings { health.is_copy_of(sighting, entry, index) }
-  }
-
-  claim if result.has_unrecorded_copy {
-    every target: Size { result.needs_repair(target) }
   }
 
   // Only the target can queue an intact object, whatever its moves left in other listings.
@@ -242,8 +238,8 @@ pub fn Assessment.needs_repair(self, target: Size) -> Bool {
   // An object that can't be rebuilt, or that has lost a fragment, is always queued.
   claim if @rank.survives < 0 or @fragments.any(fragment => fragment.is_lost()) { result }
 
-  // So is one that's under the target.
-  claim if @rank.survives < target { result }
+  // So is one that's under the target, or has a copy that readers can't find.
+  claim if @rank.survives < target or @has_unrecorded_copy { result }
 
   @rank.survives < target or @has_unrecorded_copy or @fragments.any(fragment => {
     fragment.is_lost() or not fragment.unknown.is_empty() or not fragment.missing.is_empty()

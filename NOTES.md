@@ -6,14 +6,17 @@
 3. Duplicate copies of one fragment count once toward rebuilding, and different generations never count together.
 4. Fragments on a silent node are reported as unknown and never as lost.
 5. The queue never says that an object would survive more rack failures than it would, and the object that survives fewest comes first. The limit is that the input can't show a move made after the dump, or an old copy that's removed later than the move's time plus the skew.
-6. A damaged or unfinished catalog dump never produces a report, and a report is never left half written. The limit is that a run may die or fail between replacing the two files. That leaves the new abandoned list beside the old queue, and never the reverse.
+6. A damaged or unfinished catalog dump never produces a report, and a report is never left half written. The limit is that a run may die or fail between replacing its files. That leaves a new abandoned list or plan beside the old queue, but a new queue never has an old list or an old plan beside it.
 7. A copy that the dump shows may have been moved away never makes an object look safer, or gets anything removed. It only counts toward `at_best`, and keeps its fragment from being lost.
 8. A harmless move doesn't put a healthy object in the queue.
 9. An object with a missing copy, or one that's unknown on a silent node, is always queued.
 10. No report calls more than the allowed share of the listed copies uncataloged.
-11. When a listing is set aside, both files are just what they'd be without that listing.
-12. A refused run leaves the last report as it was.
+11. When a listing is set aside, all of the files are just what they'd be without that listing.
+12. A refused run leaves the last report as it was, including its plan.
 13. No answer depends on this machine's clock.
+14. Once a step and its object's earlier ones are done, the object survives at least `survives_after` rack failures, within rule 5's limit.
+15. Every step can be carried out: it reads only copies of the current generation that were listed in place or are too new, NEEDED different fragments for a rebuild, and writes to a fully listed node.
+16. `--plan` changes nothing in repairs.tsv or abandoned.tsv.
 
 ## Other rules
 The owner has settled these five choices:
@@ -33,3 +36,7 @@ The rest:
 - Times are kept to the microsecond, so compare abandoned.tsv's `written` with a copy's time at that precision.
 - The summary is printed last. If that fails, the run exits with 3, although the report has been replaced.
 - A run waits for any other that's writing in the same folder, and clears the temporary files that a killed one left there.
+- A node whose listing stops early is never a destination, even for an object that its listing got past.
+- A rack's confined fragments include those that were just rebuilt there, and those that were passed over, although neither can be copied.
+- `survives_after` never goes down. If a search gives up with a lower number, the step shows the number from before it.
+- A catalog or a nodes file that is the output folder's plan.tsv exits with 2 even without `--plan`, since that run would remove it.

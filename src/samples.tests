@@ -21,3 +21,8 @@ pub fn sample_entry(homes: [NodeId], placed: Int = 0) -> Entry {
 pub fn sighted(node: NodeId, index: u64, generation: u64 = 2, written: Int = 0) -> Sighting {
   Sighting { node, generation, index, written: minute(written), listing_began: minute(110) }
 }
+
+// A fully listed node in each of these racks.
+pub fn nodes_in(racks: [Size]) -> List<Node> {
+  List.filled_by(racks.size, id => Node { name: "n{id}", rack: racks[id], listed: minute(110) })
+}

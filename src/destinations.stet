@@ -7,6 +7,8 @@ pub data Copies {
   unknown: List<NodeId> = [],  // These only count toward `at_best`.
 }
 
+pub fn Copies.is_lost(self) -> Bool { @counted.is_empty() and @unknown.is_empty() }
+
 // How many copies of one object a rack has.
 data Crowding { counted: Size = 0, unknown: Size = 0 }
 

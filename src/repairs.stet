@@ -83,7 +83,7 @@ fn has_unrecorded_copy(entry: Entry, sightings: [Sighting]) -> Bool {
   })
 }
 
-fn racks_of(ids: [NodeId], nodes: [Node]) -> Racks {
+pub fn racks_of(ids: [NodeId], nodes: [Node]) -> Racks {
   claim every outage: Outage {
     is_destroyed(result, outage)
       == every id, node in nodes { not ids.has(id) or outage.racks.has(node.rack) }

@@ -1,0 +1,68 @@
+import ./samples { nodes_in }
+
+fn on(node: NodeId) -> Copies { Copies { counted: [node] } }
+
+fn sample_object(needed: Size, fragments: [Copies], nodes: [Node]) -> Endangered {
+  survives = survival(fragments.map(copies => racks_of(copies.counted, nodes)), needed).failures
+  rank = Rank { survives, at_best: survives, spare: 0 }
+  Endangered { name: ['x'], generation: 1, needed, rank, may_be_overwritten: false, fragments }
+}
+
+// Returns each step as "INDEX ACTION FROM TO SURVIVES_AFTER".
+fn planned(object: Endangered, nodes: [Node], target: Size) -> List<Text> {
+  plan_steps(object, nodes, List<Size>.filled(nodes.size, 0), target).map(step => {
+    from = step.from.map(source => "{source.index}@{source.node}").join(",")
+    "{step.index} {step.action.name} {from} {step.to} {step.survives_after}"
+  })
+}
+
+test "lost fragments are rebuilt whatever the target, and never from a new copy" {
+  nodes = nodes_in([0, 1, 2, 3, 4, 5])
+  object = sample_object(2, [Copies {}, Copies { counted: [3, 1] }, Copies {}, on(0), on(2)], nodes)
+  expect planned(object, nodes, 0) == ["0 rebuild 1@1,3@0 4 2", "2 rebuild 1@1,3@0 5 3"]
+}
+
+test "an object that can't be rebuilt, or may be overwritten, gets no steps" {
+  nodes = nodes_in([0, 1, 2, 3])
+  fragments = [on(0), Copies { unknown: [1] }, Copies {}]
+  expect planned(sample_object(2, fragments, nodes), nodes, 1).is_empty()
+
+  overwritten = Endangered { ..sample_object(1, fragments, nodes), may_be_overwritten: true }
+  expect planned(overwritten, nodes, 1).is_empty()
+}
+
+test "lost fragments come first, then unknown ones, then copies, until the target is met" {
+  nodes = nodes_in([0, 1, 2, 3, 4])
+  object = sample_object(1, [on(0), Copies { unknown: [1] }, Copies {}], nodes)
+  all: List<Text> = ["2 rebuild 0@0 2 1", "1 rebuild 0@0 3 2", "0 copy 0@0 4 3"]
+  target = each(1..=3)
+  expect planned(object, nodes, target) == all[..target]
+}
+
+test "a step that doesn't raise survives is only kept if a later one does" {
+  nodes = nodes_in([0, 1, 2, 3])
+  object = sample_object(2, [on(0), on(1)], nodes)
+  expect planned(object, nodes, 9) == ["0 copy 0@0 2 0", "1 copy 1@1 3 1"]
+  expect planned(object, nodes[..3], 9).is_empty()
+}
+
+test "a fragment with no destination is passed over, and a later one is still copied" {
+  nodes = nodes_in([0, 0, 1, 2, 0])
+  object = sample_object(2, [on(0), on(1), on(2), on(3)], nodes)
+  var draft = Draft { fragments: object.fragments, survives: object.rank.survives }
+  for index in 0..3 { draft.add_step(object, index, nodes, [0; 5]) }
+  expect draft.steps.map(step => (step.index, step.to)) == [(2, 4)]
+}
+
+test "a rebuilt fragment adds to its rack's confined ones, but isn't copied" {
+  nodes = nodes_in([0, 1, 1])
+  expect next_to_copy([0, 1], [on(0), on(1), Copies {}], nodes) == 0
+  expect next_to_copy([0, 1], [on(0), on(1), on(2)], nodes) == 1
+}
+
+test "survives_after doesn't go down when a later search answers lower" {
+  nodes = nodes_in([0, 1])
+  var object = sample_object(1, [on(0), Copies {}], nodes)
+  object.rank.survives = 5
+  expect planned(object, nodes, 1) == ["1 rebuild 0@0 1 5"]
+}

@@ -1,4 +1,5 @@
 // The steps that repair one object. Each adds one copy of one fragment.
+import bytes { Bytes }
 import ./cluster { Entry, Node, NodeId }
 import ./destinations { Copies, destination }
 import ./repairs { Assessment, Rank, racks_of }
@@ -13,6 +14,8 @@ pub data Endangered {
   may_be_overwritten: Bool,
   fragments: List<Copies>,
 }
+
+pub Endangered is Bytes
 
 pub fn Endangered.new(name: [u8], entry: Entry, assessment: Assessment) -> Endangered {
   Endangered {

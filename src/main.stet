@@ -3,15 +3,19 @@ import cli
 import file_changes { Writer }
 import io
 import system
-import ./cluster { Margin, Timing }
+import ./backlog { Backlog }
+import ./cluster { Entry, Margin, Timing }
 import ./merge { Merge }
+import ./plan { plan_repairs }
 import ./reconcile { Percent, reconcile }
 import ./records { BadInput }
 import ./repair_queue { RepairQueue }
+import ./repairs { Assessment }
 import ./report
+import ./steps { Endangered }
 
 // Reconciles a storage catalog with its nodes' disk listings. Writes a repair queue, repairs.tsv,
-// and a list of fragments that are safe to remove, abandoned.tsv. It removes nothing itself.
+// and a list of fragments that are safe to remove, abandoned.tsv. It removes no fragment itself.
 data Options {
   catalog: cli.File,     // the catalog dump
   nodes: cli.File,       // each node and its rack
@@ -23,6 +27,8 @@ data Options {
   target: Size = 1,      // also queue whole objects that can't survive N rack failures
   // refuse to abandon more than this share of the listed copies as uncataloged
   max_uncataloged: Percent = 20,
+  // also write the steps that would repair the queue to plan.tsv, which is otherwise removed
+  plan: Bool,
 }
 
 Options is cli.Cli {
@@ -45,35 +51,35 @@ claim never uses files except [
   file_changes.remove_temps,
   RepairQueue.new,
   RepairQueue.add,
+  Backlog.new,
+  Backlog.add,
+  Backlog.each,
+  io.remove,
 ]
 
 fn run(options: Options) {
   // The rules get the dump's own time, and the user's margins, target and share.
-  claim before reconcile(merge, timing, target, max_uncataloged, _, _) {
+  claim before reconcile(merge, timing, target, max_uncataloged, _, _, _) {
     (timing.dump_began, timing.grace, timing.skew, target, max_uncataloged)
       == (merge.dump_began, options.grace, options.skew, options.target, options.max_uncataloged)
   }
 
-  claim before reconcile(merge, _, _, _, _, _) { merge.window == options.window }
+  claim before reconcile(merge, _, _, _, _, _, _) { merge.window == options.window }
 
   // The queue isn't written, and the run doesn't succeed, unless all of the input has been read.
-  claim before write_queue(_, _) { reconcile returned _ }
+  claim before write_queue(_, _, _) { reconcile returned _ }
   claim if succeeds { reconcile returned _ and write_queue returned _ }
 
-  // Nor is either file replaced, which is a save's last step, until then.
+  // Nor is any file replaced, which is a save's last step, until then.
   claim before Disk.publish { reconcile returned _ and write_queue returned _ }
-
-  // The queue that's written is the one that was filled.
-  claim before write_queue(queue, _) {
-    last reconcile(_, _, _, _, filled, _) returned _ and queue.added == filled.added
-  }
 
   out = options.out.path()
   repairs_path: Path = "{out}/repairs.tsv"
   abandoned_path: Path = "{out}/abandoned.tsv"
+  plan_path: Path = "{out}/plan.tsv"
   for input in [options.catalog.path(), options.nodes.path()] {
-    if io.is_same_file(input, repairs_path) or io.is_same_file(input, abandoned_path) {
-      fail OutputIsInput {}
+    for output in [repairs_path, abandoned_path, plan_path] {
+      if io.is_same_file(input, output) { fail OutputIsInput {} }
     }
   }
 
@@ -83,30 +89,84 @@ fn run(options: Options) {
     options.listings.path(),
     options.window,
   )
-  timing = Timing { dump_began: merge.dump_began, grace: options.grace, skew: options.skew }
 
   // The lock keeps two runs from leaving one file each.
   io.make_folders(out)
   _lock = io.lock("{out}/")
   _ = file_changes.remove_temps(out)
 
-  // Neither file is replaced until all of the input has been read, and both are on the disk. The
-  // inner save ends first, so a new queue never stands beside an old list of what to remove.
-  var queue = RepairQueue(out), totals = ""
+  // No file is replaced until all of the input has been read, and they're all on the disk. The
+  // inner saves end first, so a new queue never stands beside an old plan or list of what to
+  // remove.
+  var totals = ""
   file_changes.save_by_writer(repairs_path, repairs_file => {
-    io.save_with(abandoned_path, write => {
-      write(report.abandoned_header)
-      summary =
-        reconcile(edit merge, timing, options.target, options.max_uncataloged, edit queue, write)
-      write_queue(queue, edit repairs_file)
-      totals = summary.text(merge.nodes(), merge.answers)
-    })
+    if options.plan {
+      file_changes.save_by_writer(plan_path, plan_file => {
+        io.save_with(abandoned_path, write => {
+          var backlog = Backlog(out)
+          totals = write_report(
+            options,
+            edit merge,
+            edit repairs_file,
+            write,
+            (name, entry, assessment) => { backlog.add(Endangered(name, entry, assessment)) },
+          )
+
+          totals += write_plan(options, merge, edit backlog, edit plan_file)
+        })
+      })
+    } else {
+      io.save_with(abandoned_path, write => {
+        totals = write_report(options, edit merge, edit repairs_file, write, (_, _, _) => {})
+      })
+
+      io.remove(plan_path)
+    }
   })
 
   io.with_stdout(write => write(totals))
 }
 
-fn write_queue(queue: RepairQueue, edit file: Writer) {
+// Reads all of the input, and writes the queue and the abandoned list. Returns the summary.
+fn write_report(
+  options: Options,
+  edit merge: Merge,
+  edit repairs_file: Writer,
+  write_abandoned: fn([u8]) fails io.Error,
+  on_queued: fn([u8], Entry, Assessment) fails io.Error,
+) -> Text {
+  proved require merge.is_in_step()
+
+  // The queue that's written is the one that was filled.
+  claim before write_queue(_, queue, _) {
+    last reconcile(_, _, _, _, filled, _, _) returned _ and queue.added == filled.added
+  }
+
+  timing = Timing { dump_began: merge.dump_began, grace: options.grace, skew: options.skew }
+  var queue = RepairQueue(options.out.path())
+  write_abandoned(report.abandoned_header)
+  summary = reconcile(
+    edit merge,
+    timing,
+    options.target,
+    options.max_uncataloged,
+    edit queue,
+    write_abandoned,
+    on_queued,
+  )
+  write_queue(report.repairs_header, queue, edit repairs_file)
+  summary.text(merge.nodes(), merge.answers)
+}
+
+// Returns the summary's last lines.
+fn write_plan(options: Options, merge: Merge, edit backlog: Backlog, edit file: Writer) -> Text {
+  var lines = RepairQueue(options.out.path())
+  summary = plan_repairs(edit backlog, merge.nodes(), options.target, edit lines)
+  write_queue(report.plan_header, lines, edit file)
+  summary.text()
+}
+
+fn write_queue(header: Str, queue: RepairQueue, edit file: Writer) {
   claim if succeeds {
     RepairQueue.write_to returned _ and RepairQueue.write_to.calls.size == 1
   }
@@ -116,7 +176,7 @@ fn write_queue(queue: RepairQueue, edit file: Writer) {
     after Writer.add(_, _) returned _ { Writer.sync returned _ }
   }
 
-  file.add(report.repairs_header)
+  file.add(header)
   queue.write_to(lines => file.add(lines))
   file.sync()
 }

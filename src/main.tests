@@ -214,12 +214,18 @@ test "a disk with room for only the queue leaves the last report as it was" with
   })
 }
 
-fn report_in(folder: Str) -> (Text?, Text?) {
-  (read_file("{folder}/repairs.tsv"), read_file("{folder}/abandoned.tsv"))
+type ReportFiles = (Text?, Text?, Text?)
+
+fn report_in(folder: Str) -> ReportFiles {
+  (
+    read_file("{folder}/repairs.tsv"),
+    read_file("{folder}/abandoned.tsv"),
+    read_file("{folder}/plan.tsv"),
+  )
 }
 
 // Leaves the example's report in out/, and changes the input. Returns that report and the next.
-fn old_and_new_reports(options: Str) -> ((Text?, Text?), (Text?, Text?)) {
+fn old_and_new_reports(options: Str) -> (ReportFiles, ReportFiles) {
   expect run_command(command).exit_code == 0
   lose_budget()
   expect run_command("{command.replace("--out out", "--out new")} {options}").exit_code == 0
@@ -247,7 +253,7 @@ test "whatever fails, a new queue never has an old abandoned list beside it" wit
   with_example(() => {
     (before, after) = old_and_new_reports(any_share)
     simulate(() => { _ = run_command("{command} {any_share}") })
-    expect [before, (before.0, after.1), after].has(report_in("out"))
+    expect [before, (before.0, after.1, none), after].has(report_in("out"))
   })
 }
 
@@ -291,6 +297,10 @@ fn write_cluster(entries: [Str], listings: [Str]) {
   }
 
   write_fields("nodes", roster)
+  write_catalog(entries)
+}
+
+fn write_catalog(entries: [Str]) {
   lines = entries.map(entry => "{entry}\n").join("")
   write_fields("catalog", "catalog T09:00:00Z\n{lines}end {entries.size}\n")
 }
@@ -738,5 +748,156 @@ test "a node's latest time decides, and a copy that readers can't find is queued
     summary = summary_of(queued: "2 of 4", oldest: "09:00", listed: "3 of 3", lost: 1, too_new: 2)
     expect run_command(command) == CommandResult { stdout: summary }
     expect rows("repairs") == ["0 0 0 y 1 0 - 0@a - -", "1 1 1 z 1 - - - - unrecorded"]
+  })
+}
+
+// Writes a cluster in which a node's rack is its first letter. Each of `holdings` is a node and the
+// fragments of generation 1 that its finished listing has, as in "a1 x0 y2". The nodes file is
+// sorted by name.
+fn write_racks(entries: [Str], holdings: [Str], unlisted: [Str] = []) {
+  var names = unlisted.map(name => "{name}")
+  for holding in holdings {
+    words = holding.words().list()
+    lines = words[1..].map(word => "{word[..1]} 1 {word[1..]} OLD\n").join("")
+    write_fields(
+      "in/{words[0]}.list",
+      "listing {words[0]} T09:00:00Z\n{lines}end {words.size - 1}\n",
+    )
+    names.push(words[0])
+  }
+
+  write_fields("nodes", names.sorted().map(name => "{name} rack-{name[..1]}\n").join(""))
+  write_catalog(entries)
+}
+
+// Runs the command with --plan, and checks that it prints what it would without, and these totals.
+fn planned_rows(
+  rebuilds: Int = 0,
+  copies: Int = 0,
+  left_lost: Int = 0,
+  left_under: Int = 0,
+  target: Int = 1,
+) -> List<Text> {
+  summary = run_command("{command} --target {target}").stdout
+  without = (rows("repairs"), rows("abandoned"))
+  totals = """
+    rebuilds planned: {rebuilds}
+    copies planned: {copies}
+    fragments left lost: {left_lost}
+    objects left under the target: {left_under}
+
+    """
+  expect run_command("{command} --target {target} --plan")
+    == CommandResult { stdout: summary + totals }
+  expect (rows("repairs"), rows("abandoned")) == without
+  rows("plan")
+}
+
+test "a plan is in the queue's order, and has nothing for what's beyond repair" with scenarios {
+  scenarios.run(main, autostart: false, () => {
+    write_racks(
+      ["x 1 2 OLD a1 b1 d1", "y 1 2 OLD a1 a2 b1", "z 1 2 OLD a1 b1 c1"],
+      ["a1 x0 y0 z0", "a2 y1", "b1 x1 y2", "c1"],
+      unlisted: ["d1"],
+    )
+    expect planned_rows(rebuilds: 1, copies: 1, left_lost: 2, left_under: 1)
+      == ["y 1 0 copy 0@a1 c1 1", "x 1 2 rebuild 0@a1,1@b1 c1 1"]
+  })
+}
+
+test "steps are spread over the nodes in the catalog's order" with scenarios {
+  scenarios.run(main, autostart: false, () => {
+    write_racks(
+      ["x 1 2 OLD a2,a1 b1 c1 d1", "y 1 2 OLD a1 b1 c1 d1"],
+      ["a1 x0", "a2 x0", "b1 x1 y1", "c1", "c2", "d1 x3 y3"],
+    )
+    expect planned_rows(rebuilds: 3) == [
+      "y 1 0 rebuild 1@b1,3@d1 a1 1",
+      "y 1 2 rebuild 1@b1,3@d1 c2 2",
+      "x 1 2 rebuild 0@a1,1@b1 c1 2",
+    ]
+  })
+}
+
+test "a node is no destination if its listing stops later on, or is set aside" with scenarios {
+  scenarios.run(main, autostart: false, () => {
+    write_racks(
+      ["x 1 2 OLD a1 b1 c1 d1", "y 1 3 OLD a1 b1 c1 d1"],
+      ["a1 x0 y0", "b1 x1 y1", "c1 x2 y2", "d2", "g1"],
+      unlisted: ["d1", "e1", "f1"],
+    )
+    write_fields("in/e1.list", "listing e1 T09:00:00Z\nz 1 0 T09:00:00Z\n")
+    write_fields("in/f1.list", "listing f1 2027-01-06T09:00:00Z\nend 0\n")
+    expect planned_rows(rebuilds: 1) == ["y 1 3 rebuild 0@a1,1@b1,2@c1 g1 1"]
+  })
+}
+
+test "copies are only kept up to the last that raised survives" with scenarios {
+  scenarios.run(main, autostart: false, () => {
+    write_racks(
+      ["w 1 4 OLD a1 b1 c1 d1", "x 1 2 OLD a1 b1 c1", "y 1 3 OLD a1 a2 a3 b1"],
+      ["a1 w0 x0 y0", "a2 y1", "a3 y2", "b1 w1 x1 y3", "c1 w2 x2", "d1 w3"],
+    )
+    expect planned_rows(copies: 4, left_under: 2, target: 2) == [
+      "y 1 0 copy 0@a1 c1 0",
+      "y 1 1 copy 1@a2 d1 1",
+      "x 1 0 copy 0@a1 d1 1",
+      "x 1 1 copy 1@b1 a2 2",
+    ]
+  })
+}
+
+test "the first copy is from the rack with the most confined fragments" with scenarios {
+  scenarios.run(main, autostart: false, () => {
+    write_racks(
+      ["x 1 4 OLD c1 b1 b2 a1 a2 a3"],
+      ["a1 x3", "a2 x4", "a3 x5", "b1 x1", "b2 x2", "b3", "c1 x0", "c2"],
+    )
+    expect planned_rows(copies: 1) == ["x 1 3 copy 3@a1 c2 1"]
+  })
+}
+
+// Object x has a copy that's too new and one that's possibly moved, y may be overwritten, and z is
+// on every node.
+fn write_unsettled_cluster() {
+  write_racks(
+    ["x 1 2 OLD b1@T09:00:00Z c1 d1", "y 1 1 OLD a1 -", "z 1 2 OLD a1 b1 c1 d1 -"],
+    ["a1 x0 y0 z0", "c1 x1 z2", "d1 z3"],
+    unlisted: ["b1"],
+  )
+  write_fields("in/b1.list", "listing b1 T09:00:00Z\ny 2 0 T09:00:00Z\nz 1 1 OLD\nend 2\n")
+}
+
+test "a step reads a copy that's too new, and keeps away from a possibly moved one" with scenarios {
+  scenarios.run(main, autostart: false, () => {
+    write_unsettled_cluster()
+    expect planned_rows(rebuilds: 1, left_lost: 2, left_under: 1)
+      == ["x 1 2 rebuild 0@b1,1@c1 d1 1"]
+  })
+}
+
+test "a refused run leaves the plan, and a successful one without --plan removes it"
+    with scenarios {
+  scenarios.run(main, autostart: false, () => {
+    write_unsettled_cluster()
+    expect run_command("{command} --plan").exit_code == 0
+    (repairs, abandoned, some(_)) = report_in("out") else panic("there's no plan")
+
+    write_fields("catalog", "catalog T09:00:00Z\n")
+    expect refusal(each("", "--plan")).contains("unfinished")
+
+    write_unsettled_cluster()
+    expect run_command(command).exit_code == 0
+    expect report_in("out") == (repairs, abandoned, none)
+  })
+}
+
+test "an input that's named plan.tsv is neither overwritten nor removed" with scenarios {
+  (name, contents) = each(("catalog", catalog), ("nodes", nodes))
+  with_example(() => {
+    write_file("out/plan.tsv", contents)
+    result = run_command(command.replace(" {name} ", " out/plan.tsv ") + each("", " --plan"))
+    expect result.exit_code == 2 and result.stderr.contains("would overwrite an input")
+    expect read_file("out/plan.tsv") == contents.utf8()
   })
 }

@@ -1,11 +1,11 @@
 // One pass over all of the objects.
 import io
 import ./abandoned
-import ./cluster { Node, Object, Timing }
+import ./cluster { Entry, Node, Object, Timing }
 import ./merge { Merge }
 import ./records { BadInput }
 import ./repair_queue { Queued, RepairQueue }
-import ./repairs
+import ./repairs { Assessment }
 import ./report
 import ./summary { Summary }
 
@@ -32,6 +32,7 @@ pub fn reconcile(
   max_uncataloged: Percent,
   edit queue: RepairQueue,
   write_abandoned: fn([u8]) fails io.Error,
+  on_queued: fn([u8], Entry, Assessment) fails io.Error,
 ) -> Summary {
   proved require merge.is_in_step()
 
@@ -117,6 +118,7 @@ pub fn reconcile(
     is_queued = assessment.needs_repair(target)
     if is_queued {
       queue.add(assessment.rank, report.repair_line(object.name, entry, assessment, nodes))
+      on_queued(object.name, entry, assessment)
     }
 
     summary.add_assessment(assessment, is_queued)

@@ -1,14 +1,17 @@
-// The lines of the two output files, whose fields are separated by tabs.
+// The lines of the output files, whose fields are separated by tabs.
 import time
 import ./abandoned
 import ./cluster { Entry, Node, NodeId, Object, Sighting }
 import ./health { Fragment }
 import ./repairs { Assessment }
+import ./steps { Endangered, Step }
 
 pub const repairs_header =
   "survives\tat_best\tspare\tobject\tgeneration\tlost\tunknown\tmissing\ttoo_new\tnotes\n"
 
 pub const abandoned_header = "node\tobject\tgeneration\tindex\twritten\treason\n"
+
+pub const plan_header = "object\tgeneration\tindex\taction\tfrom\tto\tsurvives_after\n"
 
 pub fn repair_line(name: [u8], entry: Entry, assessment: Assessment, nodes: [Node]) -> List<u8> {
   fragments = assessment.fragments
@@ -57,5 +60,14 @@ pub fn abandoned_line(object: Object, sighting: Sighting, nodes: [Node]) -> List
     "{nodes[sighting.node].name}\t",
     object.name,
     "\t{sighting.generation}\t{sighting.index}\t{time.format(sighting.written)}\t{reason.name}\n",
+  ])
+}
+
+pub fn plan_line(object: Endangered, step: Step, nodes: [Node]) -> List<u8> {
+  from = list(step.from.map(source => "{source.index}@{nodes[source.node].name}"))
+  concat([
+    object.name,
+    "\t{object.generation}\t{step.index}\t{step.action.name}",
+    "\t{from}\t{nodes[step.to].name}\t{step.survives_after}\n",
   ])
 }

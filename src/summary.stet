@@ -3,6 +3,7 @@ import time
 import ./cluster { Node, Object }
 import ./merge { Answer }
 import ./repairs { Assessment }
+import ./steps { Endangered, Step }
 
 pub type Summary {
   dump_began: Moment,
@@ -78,4 +79,34 @@ pub fn Summary.text(self, nodes: [Node], answers: [Answer]) -> Text {
   ])
 
   lines.join("\n") + "\n"
+}
+
+// The lines that --plan adds. An object that isn't queued would add to none of them.
+pub type PlanSummary {
+  rebuilds: Size = 0,
+  copies: Size = 0,
+  left_lost: Size = 0,
+  left_under_target: Size = 0,
+}
+
+pub fn PlanSummary.new() -> PlanSummary { PlanSummary {} }
+
+pub fn PlanSummary.add(edit self, object: Endangered, steps: [Step], target: Size) {
+  @rebuilds += steps.count(step => step.action == :rebuild)
+  @copies += steps.count(step => step.action == :copy)
+  @left_lost += object.fragments.count(copies => copies.is_lost())
+    - steps.count(step => object.fragments[step.index].is_lost())
+
+  survives = steps.last()?.survives_after else object.rank.survives
+  if survives < target { @left_under_target += 1 }
+}
+
+pub fn PlanSummary.text(self) -> Text {
+  """
+    rebuilds planned: {@rebuilds}
+    copies planned: {@copies}
+    fragments left lost: {@left_lost}
+    objects left under the target: {@left_under_target}
+
+    """
 }

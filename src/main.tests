@@ -4,7 +4,7 @@ import server/scenarios {
   write_file,
 }
 import ./history { History, history_options, random_history }
-import ./model { World, random_world }
+import ./model { World, random_world, roomy_world }
 import ./uploads { random_uploads, uploads_options }
 
 const catalog: [u8] = embed "../example/catalog.tsv"
@@ -167,12 +167,18 @@ fn expect_as_modeled(given: World) {
   world = given.believed()
   if world.refusal() is some(message) {
     expect refusal(world.options()).contains(message)
+    expect refusal("{world.options()} --plan").contains(message)
     return
   }
 
-  expect run_command("{command} {world.options()}") == CommandResult { stdout: world.summary() }
-  expect read_file("out/repairs.tsv") == world.repairs()
-  expect read_file("out/abandoned.tsv") == world.abandoned()
+  (summary, repairs, abandoned) = (world.summary(), world.repairs(), world.abandoned())
+  expect run_command("{command} {world.options()}") == CommandResult { stdout: summary }
+  expect report_in("out") == (repairs, abandoned, none)
+
+  (plan, totals) = world.plan()
+  expect run_command("{command} {world.options()} --plan")
+    == CommandResult { stdout: summary + totals }
+  expect report_in("out") == (repairs, abandoned, plan)
 }
 
 test "both files and the summary match the model's" (seed: u64) with scenarios {
@@ -182,6 +188,10 @@ test "both files and the summary match the model's" (seed: u64) with scenarios {
     expect_as_modeled(World { ..world, max_uncataloged: 100 })
     expect_as_modeled(world)
   })
+}
+
+test "the plan matches the model's where there's room for many steps" (seed: u64) with scenarios {
+  scenarios.run(main, autostart: false, () => expect_as_modeled(roomy_world(seed)))
 }
 
 // The two files are replaced one after the other, so this checks each alone.

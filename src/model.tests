@@ -111,6 +111,50 @@ pub fn random_world(seed: u64) -> World {
   }
 }
 
+// A larger cluster, with wider objects and room to repair them.
+pub fn roomy_world(seed: u64) -> World {
+  var rng = random.new(seed), records = List<Record>()
+  var machines = List.filled_by(6 + rng.below(10), _ => Machine {
+    rack: rng.below(rack_count),
+    began: if rng.below(6) == 0 { none } else { dump_began },
+    is_finished: rng.below(8) > 0,
+    stored: [],
+  })
+
+  for object in object_names {
+    total = 1 + rng.below(6)
+    var homes = List<Placement>()
+    for index in 0..total {
+      for _ in 0..[1, 1, 1, 1, 2][rng.below(5)] {
+        node = rng.below(machines.size)
+        homes.push(Placement {
+          index,
+          node,
+          placed: if rng.below(8) == 0 { dump_began } else { 0 },
+        })
+
+        holder = if rng.below(8) == 0 { rng.below(machines.size) } else { node }
+        if machines[holder].began is not none and rng.below(8) > 0 {
+          machines[holder].stored.push(Stored { object, generation: 2, index, written: 0 })
+        }
+      }
+    }
+
+    needed = max(1, rng.below(total))
+    records.push(Record { object, generation: 2, needed, total, written: 0, homes })
+  }
+
+  World {
+    machines,
+    records,
+    grace: 0,
+    skew: 0,
+    target: rng.below(4),
+    max_uncataloged: 0,
+    window: 1,
+  }
+}
+
 pub fn World.options(self) -> Text {
   "--grace {@grace}m --skew {@skew}m --window {@window}m "
     + "--target {@target} --max-uncataloged {@max_uncataloged}"
@@ -360,4 +404,131 @@ pub fn World.summary(self) -> Text {
     copies unused, but not safe to remove: {unused - abandoned}
 
     """
+}
+
+data Held { index: Int, node: Int, rack: Int }
+data Planned { added: Held, survives_after: Int }
+
+fn World.held(self, record: Record, states: [State]) -> List<Held> {
+  @copies(record)
+    .filter(item => states.has(item.2))
+    .map(((index, node, _)) => Held { index, node, rack: @machines[node].rack })
+}
+
+fn survives_with(counted: [Held], needed: Int) -> Int {
+  var fewest_fatal = rack_count
+  for failed in 0..(1 << rack_count) {
+    left = counted.filter(held => ((failed >> held.rack) & 1) == 0)
+    if Set.of(left.map(held => held.index)).size < needed {
+      fewest_fatal = min(fewest_fatal, Int(u8(failed).count_ones()))
+    }
+  }
+
+  fewest_fatal - 1
+}
+
+fn confined_to(rack: Int, counted: [Held]) -> Set<Int> {
+  Set.of(counted.map(held => held.index).filter(index => {
+    counted.all(held => held.index != index or held.rack == rack)
+  }))
+}
+
+// `earlier` has the destination of each step that was kept for an earlier object.
+fn World.destination(self, index: Int, counted: [Held], unknown: [Held], earlier: [Int]) -> Int? {
+  var choices = List<(Int, Int, Int, Int)>()
+  for node, machine in @machines {
+    if machine.began is none or not machine.is_finished { continue }
+    if counted.any(held => held.node == node) or unknown.any(held => held.node == node) { continue }
+    if counted.any(held => held.index == index and held.rack == machine.rack) { continue }
+    choices.push(
+      (
+        counted.count(held => held.rack == machine.rack),
+        unknown.count(held => held.rack == machine.rack),
+        earlier.count(each => each == node),
+        node,
+      )
+    )
+  }
+
+  (try choices.min()).3
+}
+
+fn World.steps(self, record: Record, earlier: [Int]) -> List<Planned> {
+  var counted = @held(record, [:seen, :too_new]), steps = List<Planned>(), tried = Set<Int>()
+  unknown = @held(record, [:unknown, :possibly_moved])
+  if survives_with(counted, record.needed) == -1 or @has_newer(record) { return [] }
+
+  var kept = 0
+  loop {
+    // Each candidate has the number of its rule, its priority under that rule, and its index.
+    var candidates = List<(Int, Int, Int)>()
+    for index in 0..record.total {
+      if counted.any(held => held.index == index) { continue }
+      candidates.push((if unknown.any(held => held.index == index) { 2 } else { 1 }, 0, index))
+    }
+
+    for rack in 0..rack_count {
+      confined = confined_to(rack, counted)
+      for index in confined { candidates.push((3, -confined.size, index)) }
+    }
+
+    (rule, _, index) = candidates.filter(each => not tried.has(each.2)).min() else break
+    before = survives_with(counted, record.needed)
+    if rule > 1 and before >= @target { break }
+
+    tried.add(index)
+    node = @destination(index, counted, unknown, earlier) else continue
+    added = Held { index, node, rack: @machines[node].rack }
+    counted.push(added)
+    survives_after = survives_with(counted, record.needed)
+    steps.push(Planned { added, survives_after })
+    if rule == 1 or survives_after > before { kept = steps.size }
+  }
+
+  steps[..kept]
+}
+
+// Returns a step's action and its sources.
+fn describe(index: Int, counted: [Held], record: Record) -> Text {
+  var sources = List<Text>()
+  for other in 0..record.total {
+    node = counted.filter(held => held.index == other).map(held => held.node).min() else continue
+    if other == index { return "copy\t{index}@n{node}" }
+    sources.push("{other}@n{node}")
+  }
+
+  "rebuild\t{list(sources[..record.needed])}"
+}
+
+// Returns plan.tsv, and the lines that --plan adds to the summary.
+pub fn World.plan(self) -> (Text, Text) {
+  var lines_of = Map<Text, Text>(), earlier = List<Int>(), left_lost = 0, left_under = 0
+  for record in @records {
+    counted = @held(record, [:seen, :too_new])
+    steps = @steps(record, earlier)
+    earlier.append(steps.map(step => step.added.node))
+    lines_of[record.object] = steps
+      .map(step => {
+        "{record.object}\t{record.generation}\t{step.added.index}\t"
+          + "{describe(step.added.index, counted, record)}\tn{step.added.node}\t{step.survives_after}\n"
+      })
+      .join("")
+
+    after = counted + steps.map(step => step.added)
+    not_lost = after + @held(record, [:unknown, :possibly_moved])
+    left_lost += record.total - Set.of(not_lost.map(held => held.index)).size
+    if survives_with(after, record.needed) < @target { left_under += 1 }
+  }
+
+  var text = "object\tgeneration\tindex\taction\tfrom\tto\tsurvives_after\n"
+  for row in @repairs().lines()[1..] { text.add(lines_of[row.split('\t').list()[3]]) }
+
+  totals = """
+    rebuilds planned: {text.count("\trebuild\t")}
+    copies planned: {text.count("\tcopy\t")}
+    fragments left lost: {left_lost}
+    objects left under the target: {left_under}
+
+    """
+  (text, totals)
 }

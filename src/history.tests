@@ -127,3 +127,17 @@ pub fn History.survives(self, object: Tracked) -> Int {
 
   fewest_fatal - 1
 }
+
+pub fn History.is_fully_listed(self, node: Int) -> Bool { @machines[node].stops_after is none }
+
+pub fn Tracked.is_on(self, index: Int, node: Int) -> Bool {
+  @stays.any(
+    stay => (stay.index, stay.node) == (index, node) and stay.until is none and not stay.is_lost
+  )
+}
+
+pub fn Tracked.has_any_on(self, node: Int) -> Bool { @stays.any(stay => @is_on(stay.index, node)) }
+
+pub fn Tracked.add_copy(edit self, index: Int, node: Int) {
+  @stays.push(Stay { index, node, from: dump_began })
+}

@@ -181,7 +181,7 @@ fn expect_as_modeled(given: World) {
   expect report_in("out") == (repairs, abandoned, plan)
 }
 
-test "both files and the summary match the model's" (seed: u64) with scenarios {
+test "the files and the summary match the model's" (seed: u64) with scenarios {
   world = random_world(seed)
   scenarios.run(main, autostart: false, () => {
     expect_as_modeled(World { ..world, max_uncataloged: 100, window: 60 })  // All is believed.
@@ -265,6 +265,47 @@ test "whatever fails, a new queue never has an old abandoned list beside it" wit
     simulate(() => { _ = run_command("{command} {any_share}") })
     expect [before, (before.0, after.1, none), after].has(report_in("out"))
   })
+}
+
+// Leaves three files in out/ that all differ from what these options give. Returns both sets.
+fn old_and_new_plans(options: Str) -> (ReportFiles, ReportFiles) {
+  expect run_command("{command} --plan --target 0 --grace 200h").exit_code == 0
+  expect run_command("{command.replace("--out out", "--out new")} {options}").exit_code == 0
+  (before, after) = (report_in("out"), report_in("new"))
+  expect before.0 != after.0 and before.1 != after.1 and before.2 != after.2
+  (before, after)
+}
+
+test "a run that has too little room neither replaces the plan nor removes it" with scenarios {
+  options = each("", "--plan")
+  with_example(() => {
+    (before, after) = old_and_new_plans(options)
+    for room in 0..1000 by 16 {
+      main_host().edit_disk(disk => { disk.free_bytes = room })
+      exit_code = run_command("{command} {options}").exit_code
+      if exit_code == 0 { break }
+      expect exit_code == 3 and report_in("out") == before
+    }
+
+    expect report_in("out") == after
+  })
+}
+
+test "whatever fails, a new queue never has an old plan beside it" with scenarios {
+  options = each("", "--plan")
+  with_example(() => {
+    (before, after) = old_and_new_plans(options)
+    var exit_code = -1
+    simulate(() => { exit_code = run_command("{command} {options}").exit_code })
+    unfinished = [before, (before.0, after.1, before.2), (before.0, after.1, after.2)]
+    expect report_in("out") == after or (exit_code != 0 and unfinished.has(report_in("out")))
+  })
+}
+
+test "two runs at once leave the plan of the one whose queue is left, or none" with scenarios {
+  with_example(
+    () => check_concurrent("{command} --plan", "{command} --target 0 {each("", "--plan")}")
+  )
 }
 
 test "two runs at once leave both files of one of them" with scenarios {
@@ -458,9 +499,9 @@ test "a move is judged by when the listing began, even if it stopped early" with
   })
 }
 
-fn run_history(history: History, target: Int) {
+fn run_history(history: History, target: Int, options: Str = "") {
   for (name, text) in history.files() { write_file(name, text) }
-  expect run_command("{command} {history_options} --target {target}").exit_code == 0
+  expect run_command("{command} {history_options} --target {target} {options}").exit_code == 0
 }
 
 // Returns the fields of an output file's row for an object.
@@ -479,6 +520,42 @@ test "while fragments move, no object looks safer than it really is" (seed: u64)
       expect survives <= history.survives(object) <= at_best
     }
   })
+}
+
+test "while fragments move, each step can really be done, and does what it says" (seed: u64)
+    with scenarios {
+  history = random_history(seed, has_faults: true)
+  scenarios.run(main, autostart: false, () => {
+    run_history(history, target: 3, options: "--plan")
+    for object in history.objects {
+      var repaired = copy object
+      for row in rows("plan").filter(row => row.starts_with("{object.name} ")) {
+        [_, "2", index, action, from, to, survives_after] = row.words().list() else panic("no step")
+        var read = Set<Int>()
+        for source in from.split(',') {
+          (fragment, some(node)) = source.cut('@') else panic("no source")
+          expect object.is_on(number_in(fragment), number_in(node))
+          read.add(number_in(fragment))
+        }
+
+        expect if action == "copy" {
+          read.keys() == [number_in(index)]
+        } else {
+          read.size == object.needed
+        }
+
+        expect history.is_fully_listed(number_in(to))
+        expect not repaired.has_any_on(number_in(to))
+        repaired.add_copy(number_in(index), number_in(to))
+        expect history.survives(repaired) >= number_in(survives_after)
+      }
+    }
+  })
+}
+
+// Reads a number, or a node's name such as "n3".
+fn number_in(field: Str) -> Int {
+  field.trim_prefix("n").to_int() else panic("{field} isn't a number")
 }
 
 test "while fragments move, all is kept of an object that can't be rebuilt" (seed: u64)

@@ -57,6 +57,8 @@ claim never uses files except [
   io.remove,
 ]
 
+claim never uses io.remove except [report_without_plan]
+
 fn run(options: Options) {
   // The rules get the dump's own time, and the user's margins, target and share.
   claim before reconcile(merge, timing, target, max_uncataloged, _, _, _) {
@@ -96,35 +98,71 @@ fn run(options: Options) {
   _ = file_changes.remove_temps(out)
 
   // No file is replaced until all of the input has been read, and they're all on the disk. The
-  // inner saves end first, so a new queue never stands beside an old plan or list of what to
-  // remove.
+  // inner saves end first, so a new queue never stands beside an old plan or abandoned list.
   var totals = ""
   file_changes.save_by_writer(repairs_path, repairs_file => {
-    if options.plan {
-      file_changes.save_by_writer(plan_path, plan_file => {
-        io.save_with(abandoned_path, write => {
-          var backlog = Backlog(out)
-          totals = write_report(
-            options,
-            edit merge,
-            edit repairs_file,
-            write,
-            (name, entry, assessment) => { backlog.add(Endangered(name, entry, assessment)) },
-          )
-
-          totals += write_plan(options, merge, edit backlog, edit plan_file)
-        })
-      })
+    totals = if options.plan {
+      report_with_plan(options, edit merge, edit repairs_file, abandoned_path, plan_path)
     } else {
-      io.save_with(abandoned_path, write => {
-        totals = write_report(options, edit merge, edit repairs_file, write, (_, _, _) => {})
-      })
-
-      io.remove(plan_path)
+      report_without_plan(options, edit merge, edit repairs_file, abandoned_path, plan_path)
     }
   })
 
   io.with_stdout(write => write(totals))
+}
+
+// Writes the queue, and saves the abandoned list and then the plan. Returns the summary.
+fn report_with_plan(
+  options: Options,
+  edit merge: Merge,
+  edit repairs_file: Writer,
+  abandoned_path: Path,
+  plan_path: Path,
+) -> Text {
+  proved require merge.is_in_step()
+
+  // No file is replaced until the plan has been written too.
+  claim before Disk.publish { write_plan returned _ }
+  claim if succeeds { write_plan returned _ }
+
+  var backlog = Backlog(options.out.path()), totals = ""
+  file_changes.save_by_writer(plan_path, plan_file => {
+    io.save_with(abandoned_path, write => {
+      totals = write_report(
+        options,
+        edit merge,
+        edit repairs_file,
+        write,
+        (name, entry, assessment) => backlog.add(Endangered(name, entry, assessment)),
+      )
+      totals += write_plan(options, merge, edit backlog, edit plan_file)
+    })
+  })
+
+  totals
+}
+
+// Writes the queue, saves the abandoned list and then removes any old plan. Returns the summary.
+fn report_without_plan(
+  options: Options,
+  edit merge: Merge,
+  edit repairs_file: Writer,
+  abandoned_path: Path,
+  plan_path: Path,
+) -> Text {
+  proved require merge.is_in_step()
+
+  // A run that's refused, or has no room for the other two files, leaves the plan.
+  claim before io.remove(_, _) { write_report returned _ and io.save_with returned _ }
+  claim if succeeds { io.remove returned _ }
+
+  var totals = ""
+  io.save_with(abandoned_path, write => {
+    totals = write_report(options, edit merge, edit repairs_file, write, (_, _, _) => {})
+  })
+
+  io.remove(plan_path)
+  totals
 }
 
 // Reads all of the input, and writes the queue and the abandoned list. Returns the summary.
@@ -136,6 +174,7 @@ fn write_report(
   on_queued: fn([u8], Entry, Assessment) fails io.Error,
 ) -> Text {
   proved require merge.is_in_step()
+  claim if succeeds { merge.is_in_step() and merge.is_finished() }
 
   // The queue that's written is the one that was filled.
   claim before write_queue(_, queue, _) {
@@ -160,6 +199,16 @@ fn write_report(
 
 // Returns the summary's last lines.
 fn write_plan(options: Options, merge: Merge, edit backlog: Backlog, edit file: Writer) -> Text {
+  proved require merge.is_in_step() and merge.is_finished()
+
+  // A step only writes to a node whose listing was read as far as its end line.
+  claim before report.plan_line(_, step, _) { merge.is_fully_listed(step.to) }
+
+  // The lines that are written are those that were planned.
+  claim before write_queue(_, written, _) {
+    last plan_repairs(_, _, _, filled) returned _ and written.added == filled.added
+  }
+
   var lines = RepairQueue(options.out.path())
   summary = plan_repairs(edit backlog, merge.nodes(), options.target, edit lines)
   write_queue(report.plan_header, lines, edit file)

@@ -283,6 +283,10 @@ pub spec fn Merge.is_finished(self) -> Bool {
   @catalog.position == :finished and every cursor in @cursors { not cursor.file.is_at_record() }
 }
 
+pub spec fn Merge.is_fully_listed(self, node: Int) -> Bool {
+  any cursor in @cursors { cursor.node == node and cursor.file.position == :finished }
+}
+
 // The nodes, as they stand for the object that `next` returned last.
 pub fn Merge.nodes(self) -> [Node] { @roster.nodes }
 

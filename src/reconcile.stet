@@ -103,7 +103,9 @@ pub fn reconcile(
   }
 
   // It only succeeds if all of the input was read, and none of it was refused.
-  claim if succeeds { merge.is_finished() and Merge.next never failed }
+  claim if succeeds {
+    merge.is_in_step() and merge.is_finished() and Merge.next never failed
+  }
 
   var summary = Summary(timing.dump_began, merge.nodes())
   while merge.next() is some(object) {

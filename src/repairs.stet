@@ -48,7 +48,7 @@ pub spec fn lacks_copy(entry: Entry, sightings: [Sighting], nodes: [Node], skew:
 }
 
 // How many different fragments have a copy that counts, on a node outside the failed racks.
-spec fn surely_left(
+pub spec fn surely_left(
   entry: Entry,
   sightings: [Sighting],
   nodes: [Node],

@@ -1,9 +1,12 @@
 // The steps that repair one object. Each adds one copy of one fragment.
 import bytes { Bytes }
-import ./cluster { Entry, Node, NodeId }
+import ./cluster { Entry, Node, NodeId, Sighting, Timing }
 import ./destinations { Copies, destination }
-import ./repairs { Assessment, Rank, racks_of }
-import ./survival { survival }
+import ./health
+import ./repairs { Assessment, Rank, assess, racks_of }
+import ./survival { Outage, fragments_left, is_destroyed, survival }
+
+part proofs/steps
 
 // What the plan needs to know about a queued object.
 pub data Endangered {
@@ -36,14 +39,90 @@ pub data Source { index: Size, node: NodeId }
 
 pub data Step { index: Size, action: Action, from: List<Source>, to: NodeId, survives_after: Int }
 
+// That node's copy of that fragment counted before any step.
+pub spec fn Endangered.counts(self, index: Int, node: Int) -> Bool {
+  0 <= index < @fragments.size and @fragments[index].counted.has(node)
+}
+
+// The sources were counted before any step. A copy reads its own fragment, and a rebuild reads as
+// many different ones as are needed.
+spec fn can_make(object: Endangered, index: Int, action: Action, from: [Source]) -> Bool {
+  (every source in from { object.counts(source.index, source.node) })
+    and from.all_distinct(source => source.index)
+    and match action {
+      :copy => from.size == 1 and from[0].index == index
+      :rebuild => from.size == object.needed
+    }
+}
+
+spec fn has_sources(step: Step, object: Endangered) -> Bool {
+  can_make(object, step.index, step.action, step.from)
+}
+
+// Each step writes to a different fully listed node, which had no counted or unknown copy.
+spec fn have_free_nodes(steps: [Step], object: Endangered, nodes: [Node]) -> Bool {
+  steps.all_distinct(step => step.to) and every step in steps {
+    step.index < object.fragments.size
+      and nodes.get(step.to)?.listed is not none
+      and every copies in object.fragments {
+        not copies.counted.has(step.to) and not copies.unknown.has(step.to)
+      }
+  }
+}
+
+spec fn adds(steps: [Step], index: Int, node: Int) -> Bool {
+  any step in steps { step.index == index and step.to == node }
+}
+
+// How many different fragments have a counted copy outside the failed racks, after these steps.
+spec fn left_after(steps: [Step], object: Endangered, nodes: [Node], outage: Outage) -> Int {
+  range_list(0, object.fragments.size).count(index => any id, node in nodes {
+    (object.counts(index, id) or adds(steps, index, id)) and not outage.racks.has(node.rack)
+  })
+}
+
+// After these steps, the object can be rebuilt whichever racks fail, up to that many.
+spec fn withstands(failures: Int, steps: [Step], object: Endangered, nodes: [Node]) -> Bool {
+  every outage: Outage {
+    if outage.racks.size <= failures { left_after(steps, object, nodes, outage) >= object.needed }
+  }
+}
+
+spec fn is_rebuildable(object: Endangered) -> Bool {
+  object.fragments.count(copies => not copies.counted.is_empty()) >= object.needed
+}
+
+// The object's `survives` isn't too high.
+pub spec fn is_ranked_safely(object: Endangered, nodes: [Node]) -> Bool {
+  withstands(object.rank.survives, [], object, nodes)
+    and (object.rank.survives < 0 or is_rebuildable(object))
+}
+
+// Each step's `survives_after` is true once it and the earlier ones are done.
+spec fn keep_their_word(steps: [Step], object: Endangered, nodes: [Node]) -> Bool {
+  every at, step in steps {
+    withstands(step.survives_after, steps[..at + 1], object, nodes)
+  }
+}
+
 // Returns how to make fragment `index`, from the copies that were there before any step.
 fn recipe(object: Endangered, index: Size) -> (Action, List<Source>) {
+  claim if is_rebuildable(object) { can_make(object, index, result.0, result.1) }
+
   if object.fragments[index].counted.min() is some(node) {
     return (:copy, [Source { index, node }])
   }
 
   var sources = List<Source>()
   for other, copies in object.fragments {
+    invariant sources.size
+      == min(object.needed, object.fragments[..other].count(each => not each.counted.is_empty()))
+    invariant every source in sources {
+      source.index < other and object.counts(source.index, source.node)
+    }
+
+    invariant sources.all_distinct(source => source.index)
+
     if sources.size < object.needed and copies.counted.min() is some(node) {
       sources.push(Source { index: other, node })
     }
@@ -63,7 +142,14 @@ data Draft {
 
 // Passes over a fragment that has no destination.
 fn Draft.add_step(edit self, object: Endangered, index: Size, nodes: [Node], steps_to: [Size]) {
+  proved require @follows(object, nodes)
+  claim @follows(object, nodes)
+  claim if (old self).is_sound(object, nodes) { @is_sound(object, nodes) }
+
+  spec was_sound = @is_sound(object, nodes)
   to = destination(index, @fragments, nodes, steps_to) else return
+  prove every step in @steps { @fragments[step.index].counted.has(step.to) }
+  prove every step in @steps { step.to != to }
   @fragments[index].counted.push(to)
 
   // Another copy can't do harm, but a search that gives up may answer too low.
@@ -74,6 +160,22 @@ fn Draft.add_step(edit self, object: Endangered, index: Size, nodes: [Node], ste
   @steps.push(Step { index, action, from, to, survives_after })
   if object.fragments[index].is_lost() or survives_after > @survives { @kept = @steps.size }
   @survives = survives_after
+
+  prove has_copies_after(@steps, object, @fragments)
+  prove if was_sound {
+    every outage: Outage {
+      fragments_left(racks, outage) == left_after(@steps, object, nodes, outage)
+    }
+  } by {
+    racks_are_counted(racks, @fragments, @steps, object, nodes)
+  }
+
+  prove every outage: Outage {
+    left_after(old @steps, object, nodes, outage) <= left_after(@steps, object, nodes, outage)
+  }
+
+  prove if was_sound { withstands(@survives, @steps, object, nodes) }
+  prove every at in 0..(old @steps).size { @steps[..at + 1] == (old @steps)[..at + 1] }
 }
 
 // Returns the one rack that has all of the fragment's counted copies, if it's confined.
@@ -92,11 +194,22 @@ fn next_to_copy(waiting: [Size], fragments: [Copies], nodes: [Node]) -> Int? {
 
 // `nodes` and `steps_to` are as `destination` takes them.
 pub fn plan_steps(object: Endangered, nodes: [Node], steps_to: [Size], target: Size) -> List<Step> {
+  claim if is_ranked_safely(object, nodes) { keep_their_word(result, object, nodes) }
+  claim if is_ranked_safely(object, nodes) {
+    every step in result { has_sources(step, object) }
+  }
+
+  claim have_free_nodes(result, object, nodes)
+  claim if object.rank.survives < 0 or object.may_be_overwritten { result.is_empty() }
+
   if object.rank.survives < 0 or object.may_be_overwritten { return [] }
 
   var draft = Draft { fragments: object.fragments, survives: object.rank.survives }
   var only_unknown = List<Size>(), confined = List<Size>()
   for index, copies in object.fragments {
+    invariant draft.follows(object, nodes)
+    invariant if is_ranked_safely(object, nodes) { draft.is_sound(object, nodes) }
+
     if copies.is_lost() {
       draft.add_step(object, index, nodes, steps_to)
     } else if copies.counted.is_empty() {
@@ -107,10 +220,16 @@ pub fn plan_steps(object: Endangered, nodes: [Node], steps_to: [Size], target: S
   }
 
   for index in only_unknown {
+    invariant draft.follows(object, nodes)
+    invariant if is_ranked_safely(object, nodes) { draft.is_sound(object, nodes) }
+
     if draft.survives < target { draft.add_step(object, index, nodes, steps_to) }
   }
 
   while draft.survives < target and next_to_copy(confined, draft.fragments, nodes) is some(at) {
+    invariant draft.follows(object, nodes)
+    invariant if is_ranked_safely(object, nodes) { draft.is_sound(object, nodes) }
+
     draft.add_step(object, confined.remove(at), nodes, steps_to)
   }
 

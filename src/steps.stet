@@ -105,6 +105,24 @@ spec fn keep_their_word(steps: [Step], object: Endangered, nodes: [Node]) -> Boo
   }
 }
 
+// Every fully listed node has a counted or unknown copy of the object, after these steps.
+spec fn has_no_free_node(steps: [Step], object: Endangered, nodes: [Node]) -> Bool {
+  every id, node in nodes {
+    node.listed is none
+      or (any step in steps { step.to == id })
+      or any copies in object.fragments { copies.counted.has(id) or copies.unknown.has(id) }
+  }
+}
+
+// Each lost fragment before `end` has a step, unless there's nowhere left to put it.
+spec fn rebuild_the_lost(steps: [Step], end: Int, object: Endangered, nodes: [Node]) -> Bool {
+  has_no_free_node(steps, object, nodes) or every index, copies in object.fragments {
+    if index < end and copies.counted.is_empty() and copies.unknown.is_empty() {
+      any step in steps { step.index == index }
+    }
+  }
+}
+
 // Returns how to make fragment `index`, from the copies that were there before any step.
 fn recipe(object: Endangered, index: Size) -> (Action, List<Source>) {
   claim if is_rebuildable(object) { can_make(object, index, result.0, result.1) }
@@ -145,6 +163,16 @@ fn Draft.add_step(edit self, object: Endangered, index: Size, nodes: [Node], ste
   proved require @follows(object, nodes)
   claim @follows(object, nodes)
   claim if (old self).is_sound(object, nodes) { @is_sound(object, nodes) }
+
+  // No step is taken back, and one that rebuilds a lost fragment is kept.
+  claim @steps.size >= (old @steps).size and @steps[..(old @steps).size] == old @steps
+  claim @kept == old @kept or @kept == @steps.size
+  claim if index < object.fragments.size
+      and object.fragments[index].is_lost()
+      and every step in old @steps { step.index != index } {
+    (@steps == old @steps and has_no_free_node(@steps, object, nodes))
+      or (@kept == @steps.size == (old @steps).size + 1 and @steps[@kept - 1].index == index)
+  }
 
   spec was_sound = @is_sound(object, nodes)
   to = destination(index, @fragments, nodes, steps_to) else return
@@ -200,7 +228,11 @@ pub fn plan_steps(object: Endangered, nodes: [Node], steps_to: [Size], target: S
   }
 
   claim have_free_nodes(result, object, nodes)
-  claim if object.rank.survives < 0 or object.may_be_overwritten { result.is_empty() }
+  claim if object.rank.survives < 0 or object.may_be_overwritten {
+    result.is_empty()
+  } else {
+    rebuild_the_lost(result, object.fragments.size, object, nodes)
+  }
 
   if object.rank.survives < 0 or object.may_be_overwritten { return [] }
 
@@ -209,6 +241,8 @@ pub fn plan_steps(object: Endangered, nodes: [Node], steps_to: [Size], target: S
   for index, copies in object.fragments {
     invariant draft.follows(object, nodes)
     invariant if is_ranked_safely(object, nodes) { draft.is_sound(object, nodes) }
+    invariant draft.kept == draft.steps.size and every step in draft.steps { step.index < index }
+    invariant rebuild_the_lost(draft.steps, index, object, nodes)
 
     if copies.is_lost() {
       draft.add_step(object, index, nodes, steps_to)
@@ -219,7 +253,9 @@ pub fn plan_steps(object: Endangered, nodes: [Node], steps_to: [Size], target: S
     }
   }
 
+  spec rebuilds = draft.steps
   for index in only_unknown {
+    invariant draft.keeps(rebuilds)
     invariant draft.follows(object, nodes)
     invariant if is_ranked_safely(object, nodes) { draft.is_sound(object, nodes) }
 
@@ -227,6 +263,7 @@ pub fn plan_steps(object: Endangered, nodes: [Node], steps_to: [Size], target: S
   }
 
   while draft.survives < target and next_to_copy(confined, draft.fragments, nodes) is some(at) {
+    invariant draft.keeps(rebuilds)
     invariant draft.follows(object, nodes)
     invariant if is_ranked_safely(object, nodes) { draft.is_sound(object, nodes) }
 
@@ -234,5 +271,6 @@ pub fn plan_steps(object: Endangered, nodes: [Node], steps_to: [Size], target: S
   }
 
   draft.steps.truncate(draft.kept)
+  prove every at, step in rebuilds { draft.steps[at] == step }
   draft.steps
 }

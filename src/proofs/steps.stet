@@ -12,6 +12,10 @@ spec fn Draft.is_sound(self, object: Endangered, nodes: [Node]) -> Bool {
     and every step in @steps { has_sources(step, object) }
 }
 
+spec fn Draft.keeps(self, first: [Step]) -> Bool {
+  first.size <= @kept <= @steps.size and @steps[..first.size] == first
+}
+
 spec fn has_copies_after(steps: [Step], object: Endangered, fragments: [Copies]) -> Bool {
   fragments.size == object.fragments.size and every index, copies in fragments {
     copies.unknown == object.fragments[index].unknown and every id: NodeId {

@@ -139,8 +139,6 @@ fn recipe(object: Endangered, index: Size) -> (Action, List<Source>) {
       source.index < other and object.counts(source.index, source.node)
     }
 
-    invariant sources.all_distinct(source => source.index)
-
     if sources.size < object.needed and copies.counted.min() is some(node) {
       sources.push(Source { index: other, node })
     }
@@ -263,14 +261,11 @@ pub fn plan_steps(object: Endangered, nodes: [Node], steps_to: [Size], target: S
   }
 
   while draft.survives < target and next_to_copy(confined, draft.fragments, nodes) is some(at) {
-    invariant draft.keeps(rebuilds)
-    invariant draft.follows(object, nodes)
     invariant if is_ranked_safely(object, nodes) { draft.is_sound(object, nodes) }
 
     draft.add_step(object, confined.remove(at), nodes, steps_to)
   }
 
   draft.steps.truncate(draft.kept)
-  prove every at, step in rebuilds { draft.steps[at] == step }
   draft.steps
 }

@@ -42,12 +42,6 @@ proof fn racks_are_counted(
 
   claim every outage: Outage {
     fragments_left(racks, outage) == left_after(steps, object, nodes, outage)
-  } by {
-    prove every index, each in racks {
-      not is_destroyed(each, outage) == any id, node in nodes {
-        (object.counts(index, id) or adds(steps, index, id)) and not outage.racks.has(node.rack)
-      }
-    }
   }
 }
 

@@ -18,6 +18,7 @@ pub data Endangered {
   fragments: List<Copies>,
 }
 
+// These bytes only go in the backlog's scratch file, so no later run reads them.
 pub Endangered is Bytes
 
 pub fn Endangered.new(name: [u8], entry: Entry, assessment: Assessment) -> Endangered {

@@ -66,6 +66,15 @@ pub proof fn assessed_objects_are_ranked_safely(
     }
   }
 
+  claim every index, copies in object.fragments {
+    every id: NodeId {
+      (copies.counted.has(id) or copies.unknown.has(id))
+        == health.may_exist(entry, sightings, nodes, timing, index, id)
+    }
+  }
+
+  claim object.rank == assess(entry, sightings, nodes, timing).rank
+  claim object.may_be_overwritten == health.has_newer_write(entry, sightings, timing)
   claim is_ranked_safely(object, final_nodes)
 
   prove object.fragments.size == entry.fragments.size

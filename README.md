@@ -2,7 +2,8 @@
 
 `reconcile` compares a storage catalog's dump with its nodes' disk listings, all taken while writes
 went on. It writes a repair queue, with the objects that would survive fewest rack failures first,
-and a list of abandoned fragments. It repairs and removes nothing itself.
+a list of abandoned fragments and, if asked, a plan of the repairs. It repairs and removes no
+fragment itself.
 
 Build it with `stet build -o tmp/reconcile`, and try it on the cluster in example/:
 
@@ -29,7 +30,20 @@ $ cat tmp/report/abandoned.tsv
 node  object       generation  index  written                   reason
 a1    budget.xls   1           0      2027-01-02T08:00:00.000Z  superseded
 a2    deleted.tmp  1           0      2027-01-02T08:00:00.000Z  uncataloged
+$ tmp/reconcile --catalog example/catalog.tsv --nodes example/nodes.tsv --listings example/listings --out tmp/report --plan | tail -n 4
+rebuilds planned: 1
+copies planned: 1
+fragments left lost: 2
+objects left under the target: 1
+$ cat tmp/report/plan.tsv
+object       generation  index  action   from       to  survives_after
+crowded.zip  1           0      copy     0@a1       c1  1
+cat.jpg      1           2      rebuild  0@a1,1@b1  c1  1
 ```
+
+**Begin the dump after the last listing ends,** and within `--window` of when the first began. An
+object that's deleted or moved between the dump and a later listing looks damaged. In a simulated
+cluster, dumping last took the false alarms at the head of the queue from 137 to none.
 
 | Option | Default | Meaning |
 |-|-|-|
@@ -38,6 +52,7 @@ a2    deleted.tmp  1           0      2027-01-02T08:00:00.000Z  uncataloged
 | `--window TIME` | `12h` | How long before or after the dump began a listing can begin, and how long after it the catalog's times can be. Exactly that long passes, and the skew isn't added. |
 | `--target N` | `1` | An object that has all of its copies is still queued if it can't survive N rack failures. |
 | `--max-uncataloged PERCENT` | `20` | The run is refused if more than this share of the listings' fragment lines would be abandoned as `uncataloged`. It's a whole number from 0 to 100. |
+| `--plan` | off | Also write plan.tsv. **A successful run without it removes plan.tsv.** |
 
 It exits with 0 when the report is written, whatever that says, with 1 for input that's bad or refused,
 which prints no summary and leaves the last report as it was, with 2 for a bad command line, and with
@@ -87,9 +102,10 @@ however late it is. No answer depends on the clock of the machine that runs the 
 - A misspelled rack. It counts as another rack, so `survives` can be too high.
 
 ## Output
-Both files are written in full before either is replaced, so running out of room for them leaves the
-last report as it was. abandoned.tsv is replaced first. A run that dies or fails just then leaves the
-new list beside the old queue, but a new queue never has an old list beside it.
+All of the files are written in full before any is replaced, so running out of room for them leaves
+the last report as it was. abandoned.tsv is replaced first, then plan.tsv is replaced or removed, and
+repairs.tsv comes last. A run that dies or fails just then can leave a new list or plan beside the
+old queue, but a new queue never has an old list or plan beside it.
 
 **repairs.tsv** has each object that has a lost fragment or an unknown, missing or unrecorded copy,
 or is under the target. It's sorted by its first four columns. A copy is written as `INDEX@NODE`.
@@ -122,13 +138,42 @@ that. All of an object's generations are held back unless the listings show enou
 current one without a possibly moved copy. A node may have changed since its listing, so remove a
 copy only if it still has the time in `written`.
 
+**plan.tsv** has a line for each step, which adds one copy of a fragment. Objects come in the queue's
+order, and their steps in the order planned. A *counted* copy is one that counts toward `survives`. A
+step's new copy is counted from then on, but is never a source.
+
+An object gets no steps if its `survives` is -1 or it's marked `newer-generation`. Otherwise each
+fragment gets one at most, and is passed over if it has no destination:
+1. Every lost fragment is rebuilt, by index.
+2. While the object is under the target, fragments that have only unknown copies are rebuilt, by index.
+3. While it's still under, *confined* fragments are copied, which are those whose counted copies are
+   all in one rack. Next is the one whose rack now has the most of them, and on a tie the lowest index.
+
+Steps from 2 and 3 are only kept up to the last that raised `survives`.
+
+| Column | Meaning |
+|-|-|
+| `action` | `rebuild` or `copy`. |
+| `from` | A copy reads its own fragment, and a rebuild reads the NEEDED lowest indexes that had a counted copy before any step. Each is read from the first such node in the nodes file. |
+| `to` | A fully listed node with no counted or unknown copy of the object, in a rack with no counted copy of this fragment. It prefers the rack with fewest counted copies of the object, then the rack with fewest unknown ones, then the node that's the destination of fewest kept steps so far in the catalog's order, then the first in the nodes file. |
+| `survives_after` | The object's `survives` once this step and its earlier ones are done. It has the same limits, and it isn't marked when it's only a lower bound. |
+
+The summary's last two lines say what remains after the whole plan, including objects with no steps.
+As with the queue, ask the live catalog before you carry out a step.
+
 ## Size
 Memory doesn't grow with the number of objects, since a long queue is sorted through a scratch file
 in the output folder. 3 million objects on 2,250 nodes (2.3 GB of input, with every object queued)
 took 17 seconds and 310 MB. All of the listings are open at once, so `ulimit -Hn` has to allow that.
 
+`--plan` takes two more scratch files there, for the queued objects and for sorting their steps. On
+600 nodes, a million rebuilds took 2 seconds, and 15 million took 30 seconds and 116 MB, which is the
+same memory as without `--plan`. A million copies took 2 to 11 seconds. Each step is searched as an
+object is, so one that tangles a very wide object's duplicates can take the whole 50 ms.
+
 ## What's proved, and what's tested
-The proofs run from the records that were read to the lines that are queued or called abandoned.
+The proofs run from the records that were read to the lines that are queued or called abandoned,
+and from a queued object to its steps.
 
 **Merging**
 - Each object comes once, in order, with the catalog's entry for it, every copy that was listed under
@@ -139,7 +184,7 @@ The proofs run from the records that were read to the lines that are queued or c
   is refused, and the listing adds no copy, and leaves its node silent, as a missing one does.
 - If any listing has a header, the run only goes on if one is within the window. No cataloged copy is
   judged by a time after the window. Refusing the line that has such a time is only tested.
-- Neither file is replaced, and the run doesn't succeed, unless the catalog closed with an end line
+- No file is replaced, and the run doesn't succeed, unless the catalog closed with an end line
   that counts all of its records, and no line was refused.
 
 **Abandoned copies**
@@ -176,6 +221,19 @@ The proofs run from the records that were read to the lines that are queued or c
 - The queue keeps each line once, under its own rank and in the order of the objects. Every rank is
   written out once, in order of `survives`, `at_best` and `spare`.
 
+**The plan**
+- `survives_after` is never too high: once a step and the object's earlier ones are done, whichever
+  racks fail, up to that many, enough different fragments are left.
+- A step reads only copies of the current generation that were listed in place or are too new. A copy
+  reads its own fragment, and a rebuild reads NEEDED different ones.
+- A step writes to a node whose listing was read to its end line, and which has no counted or unknown
+  copy of the object, even from an earlier step.
+- An object whose `survives` is -1, or that's marked `newer-generation`, gets no steps. Any other has
+  a step for each lost fragment, unless the plan leaves a counted or unknown copy of it on every
+  fully listed node.
+- No file is replaced until the plan has been written. An old plan is only removed once all of the
+  input has been accepted, and the other two files have been written.
+
 **Checked on every run:** that each file is sorted, that its end line has the right count, that no
 object is in the catalog twice, and that the lines are well formed. The merge's proofs rest on those
 checks. The proofs don't rule out a panic, or show that good input is accepted.
@@ -184,11 +242,15 @@ checks. The proofs don't rule out a panic, or show that good input is accepted.
 - Reading: finding each node's listing, splitting a file into lines, and what a line's fields mean,
   including the nodes' racks and the headers' times, and refusing a nodes file that's cut short.
 - Writing: the text of each output line, copying a rank's lines out of memory and the scratch file,
-  passing the lines to their files, and the order in which the two files are replaced.
+  passing the lines to their files, and the order in which the files are replaced.
+- Planning: carrying each queued object through the scratch file, which steps rules 2 and 3 add and
+  keep, which source and destination are preferred, the order of the lines, that `survives_after`
+  isn't too low, and that `--plan` changes nothing in the other two files.
 - The summary, and that the search seldom gives up with `lower-bound`.
 - That the rules are true to a real cluster. The proofs take the input's word for where copies are.
 
-The tests compare both files and the summary with a plain model that tries every set of racks, and
-the report with what really happened in clusters that are rebalanced, or have objects uploaded,
-overwritten and deleted, while they're listed. They also fill the disk, kill the command and cut its
-power as it writes, and check that the two files are replaced as described under Output.
+The tests compare all three files and the summary with a plain model that tries every set of racks,
+and the report with what really happened in clusters that are rebalanced, or have objects uploaded,
+overwritten and deleted, while they're listed. They carry out the plan in the rebalanced ones. They
+also fill the disk, kill the command and cut its power as it writes, and check that the files are
+replaced as described under Output.

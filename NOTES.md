@@ -1,5 +1,8 @@
 # Notes
 
+## Open question
+Should `--max-per-node` change `survives_after`? The ticket says that the other steps stay, and none of its cases puts off a step and keeps a later one of the same object. The later step's first number would count a copy that's never made, against rule 14. So it's worked out again from the steps that stay, and can be lower than without the option.
+
 ## Rules that must always hold
 1. A fragment written after the catalog dump began is never called abandoned.
 2. Nothing that an object may still need is called abandoned: no fragment of its current generation, and none at all while that generation can't be rebuilt.
@@ -14,9 +17,10 @@
 11. When a listing is set aside, all of the files are just what they'd be without that listing.
 12. A refused run leaves the last report as it was, including its plan.
 13. No answer depends on this machine's clock.
-14. Once a step and its object's earlier ones are done, the object survives at least `survives_after` rack failures, within rule 5's limit.
+14. Once a step and its object's earlier ones in plan.tsv are done, the object survives at least `survives_after` rack failures, within rule 5's limit.
 15. Every step can be carried out: it reads only copies of the current generation that were listed in place or are too new, NEEDED different fragments for a rebuild, and writes to a fully listed node.
-16. `--plan` changes nothing in repairs.tsv or abandoned.tsv.
+16. Neither `--plan` nor `--max-per-node` changes anything in repairs.tsv or abandoned.tsv.
+17. With `--max-per-node N`, no node is the destination of more than N steps in plan.tsv.
 
 ## Other rules
 The owner has settled these five choices:
@@ -40,3 +44,4 @@ The rest:
 - A rack's confined fragments include those that were just rebuilt there, and those that were passed over, although neither can be copied.
 - `survives_after` never goes down. If a search gives up with a lower number, the step shows the number from before it.
 - A catalog or a nodes file that is the output folder's plan.tsv exits with 2 even without `--plan`, since that run would remove it.
+- `--max-per-node` is read as a 64-bit integer, so a value of 2^63 or more exits with 2.

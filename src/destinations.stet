@@ -23,7 +23,7 @@ fn crowding_by_rack(fragments: [Copies], nodes: [Node]) -> List<Crowding> {
   by_rack
 }
 
-fn can_take(id: NodeId, index: Size, fragments: [Copies], nodes: [Node]) -> Bool {
+pub fn can_take(id: NodeId, index: Size, fragments: [Copies], nodes: [Node]) -> Bool {
   claim result == qualifies(id, index, fragments, nodes)
 
   nodes[id].listed is not none

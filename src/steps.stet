@@ -1,7 +1,7 @@
 // The steps that repair one object. Each adds one copy of one fragment.
 import bytes { Bytes }
 import ./cluster { Entry, Node, NodeId, Sighting, Timing }
-import ./destinations { Copies, destination }
+import ./destinations { Copies, can_take, destination, qualifies }
 import ./health
 import ./repairs { Assessment, Rank, assess, racks_of }
 import ./survival { Outage, fragments_left, is_destroyed, survival }
@@ -173,8 +173,21 @@ fn Draft.add_step(edit self, object: Endangered, index: Size, nodes: [Node], ste
       or (@kept == @steps.size == (old @steps).size + 1 and @steps[@kept - 1].index == index)
   }
 
-  spec was_sound = @is_sound(object, nodes)
   to = destination(index, @fragments, nodes, steps_to) else return
+  @add_copy(object, index, to, nodes)
+}
+
+fn Draft.add_copy(edit self, object: Endangered, index: Size, to: NodeId, nodes: [Node]) {
+  proved require @follows(object, nodes) and qualifies(to, index, @fragments, nodes)
+  claim @follows(object, nodes)
+  claim if (old self).is_sound(object, nodes) { @is_sound(object, nodes) }
+
+  // It adds just that step, which is kept if it rebuilds a lost fragment.
+  claim @steps.size == (old @steps).size + 1 and @steps[..(old @steps).size] == old @steps
+  claim @steps[@steps.size - 1].index == index and @steps[@steps.size - 1].to == to
+  claim @kept == @steps.size or (@kept == old @kept and not object.fragments[index].is_lost())
+
+  spec was_sound = @is_sound(object, nodes)
   prove every step in @steps { @fragments[step.index].counted.has(step.to) }
   prove every step in @steps { step.to != to }
   @fragments[index].counted.push(to)
@@ -268,5 +281,36 @@ pub fn plan_steps(object: Endangered, nodes: [Node], steps_to: [Size], target: S
   }
 
   draft.steps.truncate(draft.kept)
+  draft.steps
+}
+
+// The most steps that may write to one node.
+pub type StepLimit = Int where it >= 1, "has to be 1 or more"
+
+// What a step adds. The rest of the step is worked out again once it's known which others stay.
+pub data NewCopy { index: Size, to: NodeId }
+
+// Returns the steps that stay, of those that were planned for one object. `stayed` has how many
+// steps above them write to each node, and these are added to it.
+//
+// A step can't keep its first `survives_after`, which may count on a step that's put off.
+pub fn steps_that_stay(
+  object: Endangered,
+  planned: [NewCopy],
+  nodes: [Node],
+  edit stayed: [Size],
+  limit: StepLimit,
+) -> List<Step> {
+  var draft = Draft { fragments: object.fragments, survives: object.rank.survives }
+  for added in planned {
+    if stayed[added.to] >= limit { continue }
+    if not can_take(added.to, added.index, draft.fragments, nodes) {
+      panic("putting off a step leaves the others' destinations free")
+    }
+
+    stayed[added.to] += 1
+    draft.add_copy(object, added.index, added.to, nodes)
+  }
+
   draft.steps
 }

@@ -8,9 +8,13 @@ fn sample_object(needed: Size, fragments: [Copies], nodes: [Node]) -> Endangered
   Endangered { name: ['x'], generation: 1, needed, rank, may_be_overwritten: false, fragments }
 }
 
-// Returns each step as "INDEX ACTION FROM TO SURVIVES_AFTER".
 fn planned(object: Endangered, nodes: [Node], target: Size) -> List<Text> {
-  plan_steps(object, nodes, List<Size>.filled(nodes.size, 0), target).map(step => {
+  described(plan_steps(object, nodes, List<Size>.filled(nodes.size, 0), target))
+}
+
+// Returns each step as "INDEX ACTION FROM TO SURVIVES_AFTER".
+fn described(steps: [Step]) -> List<Text> {
+  steps.map(step => {
     from = step.from.map(source => "{source.index}@{source.node}").join(",")
     "{step.index} {step.action.name} {from} {step.to} {step.survives_after}"
   })
@@ -65,4 +69,30 @@ test "survives_after doesn't go down when a later search answers lower" {
   var object = sample_object(1, [on(0), Copies {}], nodes)
   object.rank.survives = 5
   expect planned(object, nodes, 1) == ["1 rebuild 0@0 1 5"]
+}
+
+// Plans for a target that's never met, and then allows each node two steps.
+fn staying(object: Endangered, nodes: [Node], edit stayed: [Size]) -> List<Text> {
+  steps = plan_steps(object, nodes, List<Size>.filled(nodes.size, 0), 9)
+  copies = steps.map(step => NewCopy { index: step.index, to: step.to })
+  described(steps_that_stay(object, copies, nodes, edit stayed, 2))
+}
+
+test "steps stay as planned until their nodes are full, however much those are read" {
+  nodes = nodes_in([0, 1, 2, 3])
+  object = sample_object(2, [on(0), on(1)], nodes)
+  var stayed: List<Size> = [2, 2, 0, 1]
+  expect staying(object, nodes, edit stayed) == planned(object, nodes, 9)
+  expect staying(object, nodes, edit stayed) == ["0 copy 0@0 2 0"]  // It stays, though it's no use.
+  expect staying(object, nodes, edit stayed).is_empty()
+  expect stayed == [2, 2, 2, 2]
+}
+
+test "survives_after doesn't count on a step that's put off" {
+  nodes = nodes_in([0, 1, 2, 3])
+  object = sample_object(1, [on(0), Copies {}, Copies {}], nodes)
+  expect planned(object, nodes, 9) == ["1 rebuild 0@0 1 1", "2 rebuild 0@0 2 2", "0 copy 0@0 3 3"]
+
+  var stayed: List<Size> = [0, 2, 0, 0]
+  expect staying(object, nodes, edit stayed) == ["2 rebuild 0@0 2 1", "0 copy 0@0 3 2"]
 }

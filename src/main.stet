@@ -6,13 +6,13 @@ import system
 import ./backlog { Backlog }
 import ./cluster { Entry, Margin, Timing }
 import ./merge { Merge }
-import ./plan { plan_repairs }
+import ./plan { limit_plan, plan_repairs, sort_plans }
 import ./reconcile { Percent, reconcile }
 import ./records { BadInput }
 import ./repair_queue { RepairQueue }
 import ./repairs { Assessment }
 import ./report
-import ./steps { Endangered }
+import ./steps { Endangered, StepLimit }
 
 // Reconciles a storage catalog with its nodes' disk listings. Writes a repair queue, repairs.tsv,
 // and a list of fragments that are safe to remove, abandoned.tsv. It removes no fragment itself.
@@ -29,7 +29,9 @@ data Options {
   max_uncataloged: Percent = 20,
   // also write the steps that would repair the queue to plan.tsv, which is otherwise removed
   plan: Bool,
-}
+  // with --plan, put off the steps that would write to a node after its first N
+  max_per_node: StepLimit?,
+} where plan or max_per_node is none, "--max-per-node needs --plan"
 
 Options is cli.Cli {
   listings as "--listings FOLDER",
@@ -206,11 +208,21 @@ fn write_plan(options: Options, merge: Merge, edit backlog: Backlog, edit file: 
 
   // The lines that are written are those that were planned.
   claim before write_queue(_, written, _) {
-    last plan_repairs(_, _, _, filled) returned _ and written.added == filled.added
+    if options.max_per_node is none {
+      last plan_repairs(_, _, _, filled) returned _ and written.added == filled.added
+    } else {
+      last limit_plan(_, _, _, _, filled) returned _ and written.added == filled.added
+    }
   }
 
   var lines = RepairQueue(options.out.path())
-  summary = plan_repairs(edit backlog, merge.nodes(), options.target, edit lines)
+  summary = if options.max_per_node is some(limit) {
+    plans = sort_plans(edit backlog, merge.nodes(), options.target, options.out.path())
+    limit_plan(plans, merge.nodes(), options.target, limit, edit lines)
+  } else {
+    plan_repairs(edit backlog, merge.nodes(), options.target, edit lines)
+  }
+
   write_queue(report.plan_header, lines, edit file)
   summary.text()
 }

@@ -1,9 +1,11 @@
-// One pass over the queued objects, which plans their repairs.
+// Plans the queued objects' repairs, and cuts the plan down if a node's steps are limited.
+import io
 import ./backlog { Backlog }
 import ./cluster { Node }
 import ./repair_queue { RepairQueue }
 import ./report
-import ./steps { plan_steps }
+import ./sorted_plans { Planned, SortedPlans }
+import ./steps { Endangered, NewCopy, Step, StepLimit, plan_steps, steps_that_stay }
 import ./summary { PlanSummary }
 
 // Adds the plan's lines to `lines`, which puts them in the queue's order. `nodes` are as the
@@ -28,11 +30,9 @@ pub fn plan_repairs(
 
   claim before report.plan_line(_, step, _) { nodes.get(step.to)?.listed is not none }
 
-  var summary = PlanSummary(), steps_to = List<Size>.filled(nodes.size, 0)
-  backlog.each(object => {
-    steps = plan_steps(object, nodes, steps_to, target)
+  var summary = PlanSummary()
+  plan_each(edit backlog, nodes, target, (object, steps) => {
     for step in steps {
-      steps_to[step.to] += 1
       lines.add(object.rank, report.plan_line(object, step, nodes))
     }
 
@@ -40,4 +40,59 @@ pub fn plan_repairs(
   })
 
   summary
+}
+
+// Works out the same plan, to be cut down by `limit_plan`.
+pub fn sort_plans(
+  edit backlog: Backlog,
+  nodes: [Node],
+  target: Size,
+  scratch_folder: Path,
+) -> SortedPlans {
+  var plans = SortedPlans(scratch_folder)
+  plan_each(edit backlog, nodes, target, (object, steps) => {
+    copies = steps.map(step => NewCopy { index: step.index, to: step.to })
+    plans.add(Planned { object, copies })
+  })
+
+  plans
+}
+
+// Adds the lines of the steps that stay to `lines`.
+pub fn limit_plan(
+  plans: SortedPlans,
+  nodes: [Node],
+  target: Size,
+  limit: StepLimit,
+  edit lines: RepairQueue,
+) -> PlanSummary {
+  var summary = PlanSummary(), stayed = List<Size>.filled(nodes.size, 0), put_off: Size = 0
+  plans.each(planned => {
+    object = planned.object
+    steps = steps_that_stay(object, planned.copies, nodes, edit stayed, limit)
+    for step in steps {
+      lines.add(object.rank, report.plan_line(object, step, nodes))
+    }
+
+    summary.add(object, steps, target)
+    put_off += planned.copies.size - steps.size
+  })
+
+  summary.put_off = put_off
+  summary
+}
+
+// Passes each object and its steps to `visit`, in the catalog's order.
+fn plan_each(
+  edit backlog: Backlog,
+  nodes: [Node],
+  target: Size,
+  visit: fn(Endangered, [Step]) fails io.Error,
+) {
+  var steps_to = List<Size>.filled(nodes.size, 0)
+  backlog.each(object => {
+    steps = plan_steps(object, nodes, steps_to, target)
+    for step in steps { steps_to[step.to] += 1 }
+    visit(object, steps)
+  })
 }

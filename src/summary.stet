@@ -87,6 +87,7 @@ pub type PlanSummary {
   copies: Size = 0,
   left_lost: Size = 0,
   left_under_target: Size = 0,
+  pub put_off: Size? = none,  // It's none if there's no limit on a node's steps.
 }
 
 pub fn PlanSummary.new() -> PlanSummary { PlanSummary {} }
@@ -102,11 +103,12 @@ pub fn PlanSummary.add(edit self, object: Endangered, steps: [Step], target: Siz
 }
 
 pub fn PlanSummary.text(self) -> Text {
-  """
+  totals = """
     rebuilds planned: {@rebuilds}
     copies planned: {@copies}
     fragments left lost: {@left_lost}
     objects left under the target: {@left_under_target}
 
     """
+  if @put_off is some(count) { "{totals}steps put off: {count}\n" } else { totals }
 }

@@ -175,10 +175,17 @@ fn expect_as_modeled(given: World) {
   expect run_command("{command} {world.options()}") == CommandResult { stdout: summary }
   expect report_in("out") == (repairs, abandoned, none)
 
-  (plan, totals) = world.plan()
-  expect run_command("{command} {world.options()} --plan")
-    == CommandResult { stdout: summary + totals }
-  expect report_in("out") == (repairs, abandoned, plan)
+  limits: List<Int?> = [none, 1, 2]
+  for limit in limits {
+    (plan, totals) = world.plan(limit)
+    expect run_command("{command} {world.options()} {plan_options(limit)}")
+      == CommandResult { stdout: summary + totals }
+    expect report_in("out") == (repairs, abandoned, plan)
+  }
+}
+
+fn plan_options(limit: Int?) -> Text {
+  if limit is some(most) { "--plan --max-per-node {most}" } else { "--plan" }
 }
 
 test "the files and the summary match the model's" (seed: u64) with scenarios {
@@ -277,7 +284,7 @@ fn old_and_new_plans(options: Str) -> (ReportFiles, ReportFiles) {
 }
 
 test "a run that has too little room neither replaces the plan nor removes it" with scenarios {
-  options = each("", "--plan")
+  options = each("", "--plan", "--plan --max-per-node 1")
   with_example(() => {
     (before, after) = old_and_new_plans(options)
     for room in 0..1000 by 16 {
@@ -292,7 +299,7 @@ test "a run that has too little room neither replaces the plan nor removes it" w
 }
 
 test "whatever fails, a new queue never has an old plan beside it" with scenarios {
-  options = each("", "--plan")
+  options = each("", "--plan", "--plan --max-per-node 1")
   with_example(() => {
     (before, after) = old_and_new_plans(options)
     var exit_code = -1
@@ -525,8 +532,9 @@ test "while fragments move, no object looks safer than it really is" (seed: u64)
 test "while fragments move, each step can really be done, and does what it says" (seed: u64)
     with scenarios {
   history = random_history(seed, has_faults: true)
+  options = each("--plan", "--plan --max-per-node 1", "--plan --max-per-node 3")
   scenarios.run(main, autostart: false, () => {
-    run_history(history, target: 3, options: "--plan")
+    run_history(history, target: 3, options: options)
     for object in history.objects {
       var repaired = copy object
       for row in rows("plan").filter(row => row.starts_with("{object.name} ")) {
@@ -876,13 +884,8 @@ fn planned_rows(
     objects left under the target: {left_under}
 
     """
-  (option, last_line) = if limit is some(most) {
-    ("--max-per-node {most}", "steps put off: {put_off}\n")
-  } else {
-    ("", "")
-  }
-
-  expect run_command("{command} --target {target} --plan {option}")
+  last_line = if limit is none { "" } else { "steps put off: {put_off}\n" }
+  expect run_command("{command} --target {target} {plan_options(limit)}")
     == CommandResult { stdout: summary + totals + last_line }
   expect (rows("repairs"), rows("abandoned")) == without
   rows("plan")

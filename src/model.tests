@@ -407,7 +407,6 @@ pub fn World.summary(self) -> Text {
 }
 
 data Held { index: Int, node: Int, rack: Int }
-data Planned { added: Held, survives_after: Int }
 
 fn World.held(self, record: Record, states: [State]) -> List<Held> {
   @copies(record)
@@ -453,8 +452,9 @@ fn World.destination(self, index: Int, counted: [Held], unknown: [Held], earlier
   (try choices.min()).3
 }
 
-fn World.steps(self, record: Record, earlier: [Int]) -> List<Planned> {
-  var counted = @held(record, [:seen, :too_new]), steps = List<Planned>(), tried = Set<Int>()
+// Returns the copy that each of the object's steps adds.
+fn World.steps(self, record: Record, earlier: [Int]) -> List<Held> {
+  var counted = @held(record, [:seen, :too_new]), steps = List<Held>(), tried = Set<Int>()
   unknown = @held(record, [:unknown, :possibly_moved])
   if survives_with(counted, record.needed) == -1 or @has_newer(record) { return [] }
 
@@ -481,7 +481,7 @@ fn World.steps(self, record: Record, earlier: [Int]) -> List<Planned> {
     added = Held { index, node, rack: @machines[node].rack }
     counted.push(added)
     survives_after = survives_with(counted, record.needed)
-    steps.push(Planned { added, survives_after })
+    steps.push(added)
     if rule == 1 or survives_after > before { kept = steps.size }
   }
 
@@ -500,28 +500,55 @@ fn describe(index: Int, counted: [Held], record: Record) -> Text {
   "rebuild\t{list(sources[..record.needed])}"
 }
 
-// Returns plan.tsv, and the lines that --plan adds to the summary.
-pub fn World.plan(self) -> (Text, Text) {
-  var lines_of = Map<Text, Text>(), earlier = List<Int>(), left_lost = 0, left_under = 0
+// Returns each step's object and the copy that it adds, from the top of the plan down.
+fn World.whole_plan(self) -> List<(Text, Held)> {
+  var added_to = Map<Text, List<Held>>(), earlier = List<Int>()
   for record in @records {
-    counted = @held(record, [:seen, :too_new])
-    steps = @steps(record, earlier)
-    earlier.append(steps.map(step => step.added.node))
-    lines_of[record.object] = steps
-      .map(step => {
-        "{record.object}\t{record.generation}\t{step.added.index}\t"
-          + "{describe(step.added.index, counted, record)}\tn{step.added.node}\t{step.survives_after}\n"
-      })
-      .join("")
+    added_to[record.object] = @steps(record, earlier)
+    earlier.append(added_to[record.object].map(added => added.node))
+  }
 
-    after = counted + steps.map(step => step.added)
+  var plan = List<(Text, Held)>()
+  for row in @repairs().lines()[1..] {
+    object = row.split('\t').list()[3]
+    for added in added_to[object] { plan.push((object, added)) }
+  }
+
+  plan
+}
+
+// The object's counted copies once these steps are done.
+fn World.held_after(self, record: Record, steps: [(Text, Held)]) -> List<Held> {
+  @held(record, [:seen, :too_new])
+    + steps.filter(step => step.0 == record.object).map(step => step.1)
+}
+
+// Returns plan.tsv, and the lines that --plan and --max-per-node add to the summary.
+pub fn World.plan(self, limit: Int? = none) -> (Text, Text) {
+  var text = "object\tgeneration\tindex\taction\tfrom\tto\tsurvives_after\n"
+  var stayed = List<(Text, Held)>(), put_off = 0
+  for (object, added) in @whole_plan() {
+    if stayed.count(step => step.1.node == added.node) == limit {
+      put_off += 1
+      continue
+    }
+
+    stayed.push((object, added))
+    record = @records.first_where(each => each.object == object) else panic("it's queued")
+    how = describe(added.index, @held_after(record, []), record)
+    survives_after = survives_with(@held_after(record, stayed), record.needed)
+    text.add(
+      "{object}\t{record.generation}\t{added.index}\t{how}\tn{added.node}\t{survives_after}\n"
+    )
+  }
+
+  var left_lost = 0, left_under = 0
+  for record in @records {
+    after = @held_after(record, stayed)
     not_lost = after + @held(record, [:unknown, :possibly_moved])
     left_lost += record.total - Set.of(not_lost.map(held => held.index)).size
     if survives_with(after, record.needed) < @target { left_under += 1 }
   }
-
-  var text = "object\tgeneration\tindex\taction\tfrom\tto\tsurvives_after\n"
-  for row in @repairs().lines()[1..] { text.add(lines_of[row.split('\t').list()[3]]) }
 
   totals = """
     rebuilds planned: {text.count("\trebuild\t")}
@@ -530,5 +557,5 @@ pub fn World.plan(self) -> (Text, Text) {
     objects left under the target: {left_under}
 
     """
-  (text, totals)
+  (text, if limit is none { totals } else { "{totals}steps put off: {put_off}\n" })
 }

@@ -2,9 +2,11 @@
 """Runs the built program, $PROGRAM, for a plan of a million steps on 600 nodes.
 
 Each object has 8 fragments and needs 2, and has lost its last 4, 5 or 6. Node 0's listing stops
-after the last object. To time a longer plan, pass the number of objects.
+after the last object. The plan is then cut to about half with --max-per-node. To time a longer
+plan, pass the number of objects.
 """
 import collections
+import filecmp
 import os
 import subprocess
 import sys
@@ -64,12 +66,35 @@ def check_plan():
     return steps_to
 
 
-write_inputs()
-started = time.monotonic()
-arguments = "--catalog catalog --nodes nodes --listings in --out out --plan".split()
-summary = subprocess.check_output([os.environ["PROGRAM"]] + arguments, text=True)
-print(f"{OBJECTS} objects took {time.monotonic() - started:.1f} s")
+def check_limited_plan(limit):
+    """Cuts down the whole plan, and compares. Returns how many objects get no step."""
+    steps_to, served, last_object, survives = collections.Counter(), 0, None, None
+    with open("out/plan.tsv") as whole, open("night/plan.tsv") as limited:
+        assert next(limited) == next(whole)
+        for line in whole:
+            *fields, to, _ = line.split("\t")
+            if steps_to[to] == limit:
+                continue
+            steps_to[to] += 1
+            if fields[0] != last_object:
+                served, last_object = served + 1, fields[0]
+                survives = len(homes(int(last_object.removeprefix("object-")))) - NEEDED
+            survives += 1  # Each step adds a fragment in a rack of its own.
+            assert next(limited) == "\t".join([*fields, to, f"{survives}\n"]), line
+        assert next(limited, None) is None, "the limited plan has extra lines"
+    return OBJECTS - served
 
+
+def run(options):
+    started = time.monotonic()
+    arguments = f"--catalog catalog --nodes nodes --listings in --plan {options}".split()
+    summary = subprocess.check_output([os.environ["PROGRAM"]] + arguments, text=True)
+    print(f"{OBJECTS} objects took {time.monotonic() - started:.1f} s with {options}")
+    return summary
+
+
+write_inputs()
+summary = run("--out out")
 steps_to = check_plan()
 assert sorted(steps_to) == list(range(1, NODES))
 assert max(steps_to.values()) - min(steps_to.values()) <= 2, "the steps aren't spread evenly"
@@ -80,3 +105,20 @@ assert summary.splitlines()[-4:] == [
     "objects left under the target: 0",
 ]
 assert sorted(os.listdir("out")) == ["abandoned.tsv", "plan.tsv", "repairs.tsv"]
+
+# A third of the objects are under the target, and their steps come first and take 40% of the plan.
+limit = min(steps_to.values()) // 2
+limited_summary = run(f"--out night --max-per-node {limit}")
+assert check_limited_plan(limit) > 0
+stayed = limit * len(steps_to)
+put_off = sum(steps_to.values()) - stayed
+assert limited_summary.splitlines() == summary.splitlines()[:-4] + [
+    f"rebuilds planned: {stayed}",
+    "copies planned: 0",
+    f"fragments left lost: {put_off}",
+    "objects left under the target: 0",
+    f"steps put off: {put_off}",
+]
+assert sorted(os.listdir("night")) == sorted(os.listdir("out"))
+for file in ["abandoned.tsv", "repairs.tsv"]:
+    assert filecmp.cmp(f"out/{file}", f"night/{file}", shallow=False), file

@@ -206,6 +206,9 @@ fn write_plan(options: Options, merge: Merge, edit backlog: Backlog, edit file: 
   // A step only writes to a node whose listing was read as far as its end line.
   claim before report.plan_line(_, step, _) { merge.is_fully_listed(step.to) }
 
+  // The limit is the user's.
+  claim before limit_plan(_, _, _, limit, _) { options.max_per_node == limit }
+
   // The lines that are written are those that were planned.
   claim before write_queue(_, written, _) {
     if options.max_per_node is none {

@@ -5,7 +5,7 @@ import ./cluster { Node }
 import ./repair_queue { RepairQueue }
 import ./report
 import ./sorted_plans { Planned, SortedPlans }
-import ./steps { Endangered, NewCopy, Step, StepLimit, plan_steps, steps_that_stay }
+import ./steps { Endangered, Step, StepLimit, new_copies, plan_steps, steps_that_stay }
 import ./summary { PlanSummary }
 
 // Adds the plan's lines to `lines`, which puts them in the queue's order. `nodes` are as the
@@ -49,10 +49,17 @@ pub fn sort_plans(
   target: Size,
   scratch_folder: Path,
 ) -> SortedPlans {
+  // An object goes in with the copies that its own steps add.
+  claim before SortedPlans.add(_, planned) {
+    last plan_steps(object, given, _, _) returned steps
+      and given == nodes
+      and planned.object == object
+      and planned.copies == new_copies(steps)
+  }
+
   var plans = SortedPlans(scratch_folder)
   plan_each(edit backlog, nodes, target, (object, steps) => {
-    copies = steps.map(step => NewCopy { index: step.index, to: step.to })
-    plans.add(Planned { object, copies })
+    plans.add(Planned { object, copies: new_copies(steps) })
   })
 
   plans
@@ -66,16 +73,44 @@ pub fn limit_plan(
   limit: StepLimit,
   edit lines: RepairQueue,
 ) -> PlanSummary {
+  // Over the whole plan, no node is the destination of more steps than the limit.
+  claim if succeeds {
+    every id in 0..nodes.size { result.steps.count(step => step.to == id) <= limit }
+  }
+
+  // No step gets a line without being counted there.
+  claim before report.plan_line(_, step, _) {
+    last PlanSummary.add(_, _, counted, _) returned _ and counted.has(step)
+  }
+
+  // A line shows one of its object's steps that stay, and goes under that object's rank.
+  claim before report.plan_line(object, step, _) {
+    last steps_that_stay(limited, _, given, _, _) returned steps
+      and limited == object
+      and given == nodes
+      and steps.has(step)
+  }
+
+  claim before RepairQueue.add(_, rank, line) {
+    last report.plan_line(object, _, _) returned made and made == line and rank == object.rank
+  }
+
+  claim before report.plan_line(_, step, _) { nodes.get(step.to)?.listed is not none }
+
   var summary = PlanSummary(), stayed = List<Size>.filled(nodes.size, 0), put_off: Size = 0
   plans.each(planned => {
+    invariant stayed.size == nodes.size
+    invariant every id, count in stayed {
+      count == summary.steps.count(step => step.to == id) and count <= limit
+    }
+
     object = planned.object
     steps = steps_that_stay(object, planned.copies, nodes, edit stayed, limit)
+    summary.add(object, steps, target)
+    put_off += planned.copies.size - steps.size
     for step in steps {
       lines.add(object.rank, report.plan_line(object, step, nodes))
     }
-
-    summary.add(object, steps, target)
-    put_off += planned.copies.size - steps.size
   })
 
   summary.put_off = put_off

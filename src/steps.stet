@@ -290,6 +290,10 @@ pub type StepLimit = Int where it >= 1, "has to be 1 or more"
 // What a step adds. The rest of the step is worked out again once it's known which others stay.
 pub data NewCopy { index: Size, to: NodeId }
 
+pub fn new_copies(steps: [Step]) -> List<NewCopy> {
+  steps.map(step => NewCopy { index: step.index, to: step.to })
+}
+
 // Returns the steps that stay, of those that were planned for one object. `stayed` has how many
 // steps above them write to each node, and these are added to it.
 //
@@ -301,8 +305,41 @@ pub fn steps_that_stay(
   edit stayed: [Size],
   limit: StepLimit,
 ) -> List<Step> {
+  // The steps that stay are as safe as those of a whole plan.
+  claim have_free_nodes(result, object, nodes)
+  claim if is_ranked_safely(object, nodes) and object.rank.survives >= 0 {
+    keep_their_word(result, object, nodes) and every step in result { has_sources(step, object) }
+  }
+
+  // Just those stay whose nodes aren't full, in the same order. No plan writes to a node twice.
+  claim if planned.all_distinct(added => added.to) {
+    new_copies(result)
+      == planned.filter(added => (old stayed).get(added.to) is some(n) and n < limit)
+  }
+
+  // Each of them is counted, and takes no node past the limit.
+  claim every id, count in stayed {
+    count == (old stayed)[id] + result.count(step => step.to == id)
+      and count <= max(limit, (old stayed)[id])
+  }
+
   var draft = Draft { fragments: object.fragments, survives: object.rank.survives }
-  for added in planned {
+  for at, added in planned {
+    invariant draft.follows(object, nodes)
+    invariant if is_ranked_safely(object, nodes) and object.rank.survives >= 0 {
+      draft.is_sound(object, nodes)
+    }
+
+    invariant if planned.all_distinct(each => each.to) {
+      new_copies(draft.steps)
+        == planned[..at].filter(each => (old stayed).get(each.to) is some(n) and n < limit)
+    }
+
+    invariant every id, count in stayed {
+      count == (old stayed)[id] + draft.steps.count(step => step.to == id)
+        and count <= max(limit, (old stayed)[id])
+    }
+
     if stayed[added.to] >= limit { continue }
     if not can_take(added.to, added.index, draft.fragments, nodes) {
       panic("putting off a step leaves the others' destinations free")

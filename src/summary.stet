@@ -88,11 +88,16 @@ pub type PlanSummary {
   left_lost: Size = 0,
   left_under_target: Size = 0,
   pub put_off: Size? = none,  // It's none if there's no limit on a node's steps.
+  // Every step that has been added.
+  pub readonly steps: ProofOnly<List<Step>> = proof_only([]),
 }
 
 pub fn PlanSummary.new() -> PlanSummary { PlanSummary {} }
 
 pub fn PlanSummary.add(edit self, object: Endangered, steps: [Step], target: Size) {
+  claim @steps == old @steps + steps
+
+  @steps = proof_only(@steps + steps)
   @rebuilds += steps.count(step => step.action == :rebuild)
   @copies += steps.count(step => step.action == :copy)
   @left_lost += object.fragments.count(copies => copies.is_lost())

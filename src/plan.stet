@@ -99,7 +99,6 @@ pub fn limit_plan(
 
   var summary = PlanSummary(), stayed = List<Size>.filled(nodes.size, 0), put_off: Size = 0
   plans.each(planned => {
-    invariant stayed.size == nodes.size
     invariant every id, count in stayed {
       count == summary.steps.count(step => step.to == id) and count <= limit
     }

@@ -251,7 +251,6 @@ pub fn plan_steps(object: Endangered, nodes: [Node], steps_to: [Size], target: S
   var draft = Draft { fragments: object.fragments, survives: object.rank.survives }
   var only_unknown = List<Size>(), confined = List<Size>()
   for index, copies in object.fragments {
-    invariant draft.follows(object, nodes)
     invariant if is_ranked_safely(object, nodes) { draft.is_sound(object, nodes) }
     invariant draft.kept == draft.steps.size and every step in draft.steps { step.index < index }
     invariant rebuild_the_lost(draft.steps, index, object, nodes)
@@ -268,8 +267,6 @@ pub fn plan_steps(object: Endangered, nodes: [Node], steps_to: [Size], target: S
   spec rebuilds = draft.steps
   for index in only_unknown {
     invariant draft.keeps(rebuilds)
-    invariant draft.follows(object, nodes)
-    invariant if is_ranked_safely(object, nodes) { draft.is_sound(object, nodes) }
 
     if draft.survives < target { draft.add_step(object, index, nodes, steps_to) }
   }
@@ -325,7 +322,6 @@ pub fn steps_that_stay(
 
   var draft = Draft { fragments: object.fragments, survives: object.rank.survives }
   for at, added in planned {
-    invariant draft.follows(object, nodes)
     invariant if is_ranked_safely(object, nodes) and object.rank.survives >= 0 {
       draft.is_sound(object, nodes)
     }

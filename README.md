@@ -39,6 +39,12 @@ $ cat tmp/report/plan.tsv
 object       generation  index  action   from       to  survives_after
 crowded.zip  1           0      copy     0@a1       c1  1
 cat.jpg      1           2      rebuild  0@a1,1@b1  c1  1
+$ tmp/reconcile --catalog example/catalog.tsv --nodes example/nodes.tsv --listings example/listings --out tmp/report --plan --max-per-node 1 | tail -n 5
+rebuilds planned: 0
+copies planned: 1
+fragments left lost: 2
+objects left under the target: 2
+steps put off: 1
 ```
 
 **Begin the dump after the last listing ends,** and within `--window` of when the first began. An
@@ -53,6 +59,7 @@ cluster, dumping last took the false alarms at the head of the queue from 137 to
 | `--target N` | `1` | An object that has all of its copies is still queued if it can't survive N rack failures. |
 | `--max-uncataloged PERCENT` | `20` | The run is refused if more than this share of the listings' fragment lines would be abandoned as `uncataloged`. It's a whole number from 0 to 100. |
 | `--plan` | off | Also write plan.tsv. **A successful run without it removes plan.tsv.** |
+| `--max-per-node N` | no limit | Cut the plan down so that at most N steps write to each node, serving the most endangered objects first. N is a whole number, 1 or more, and it needs `--plan`. |
 
 It exits with 0 when the report is written, whatever that says, with 1 for input that's bad or refused,
 which prints no summary and leaves the last report as it was, with 2 for a bad command line, and with
@@ -158,8 +165,18 @@ Steps from 2 and 3 are only kept up to the last that raised `survives`.
 | `to` | A fully listed node with no counted or unknown copy of the object, in a rack with no counted copy of this fragment. It prefers the rack with fewest counted copies of the object, then the rack with fewest unknown ones, then the node that's the destination of fewest kept steps so far in the catalog's order, then the first in the nodes file. |
 | `survives_after` | The object's `survives` once this step and its earlier ones are done. It has the same limits, and it isn't marked when it's only a lower bound. |
 
-The summary's last two lines say what remains after the whole plan, including objects with no steps.
-As with the queue, ask the live catalog before you carry out a step.
+The summary's two `left` lines say what remains after all of plan.tsv, including objects with no
+steps. As with the queue, ask the live catalog before you carry out a step.
+
+With **`--max-per-node N`**, the plan is first worked out as above. Then, from the top down, a step is
+*put off* if N steps above it have stayed and write to the same node. Rebuilds and copies count alike,
+and reading from a node doesn't count. A step that's put off is left out of plan.tsv, and isn't sent
+to another node, since the next run will plan that repair again. The others stay, in order, whether or
+not they finish their object's repair.
+
+`survives_after` and the summary's four lines about the plan count only the steps that stay, so **a
+step can show a lower `survives_after` than it would without the limit.** The summary then ends with
+`steps put off`, even if that's 0.
 
 ## Size
 Memory doesn't grow with the number of objects, since a long queue is sorted through a scratch file
@@ -170,6 +187,10 @@ took 17 seconds and 310 MB. All of the listings are open at once, so `ulimit -Hn
 600 nodes, a million rebuilds took 2 seconds, and 15 million took 30 seconds and 116 MB, which is the
 same memory as without `--plan`. A million copies took 2 to 11 seconds. Each step is searched as an
 object is, so one that tangles a very wide object's duplicates can take the whole 50 ms.
+
+`--max-per-node` takes one more scratch file, for sorting the whole plan, and searches each step that
+stays a second time. With 15 million steps, it added no time when half were put off, and a fifth when
+none were. It took no more memory.
 
 ## What's proved, and what's tested
 The proofs run from the records that were read to the lines that are queued or called abandoned,
@@ -230,7 +251,11 @@ and from a queued object to its steps.
   copy of the object, even from an earlier step.
 - An object whose `survives` is -1, or that's marked `newer-generation`, gets no steps. Any other has
   a step for each lost fragment, unless the plan leaves a counted or unknown copy of it on every
-  fully listed node.
+  fully listed node. That's before any step is put off.
+- With `--max-per-node N`, no more than N of the steps that stay write to one node, and no other step
+  gets a line. An object's step is put off just when N steps have already stayed for its node, and
+  the others keep their order, fragments and destinations. The first two points above hold for the
+  steps that stay, without those that are put off. The third is checked again for each of them.
 - No file is replaced until the plan has been written. An old plan is only removed once all of the
   input has been accepted, and the other two files have been written.
 
@@ -243,9 +268,11 @@ checks. The proofs don't rule out a panic, or show that good input is accepted.
   including the nodes' racks and the headers' times, and refusing a nodes file that's cut short.
 - Writing: the text of each output line, copying a rank's lines out of memory and the scratch file,
   passing the lines to their files, and the order in which the files are replaced.
-- Planning: carrying each queued object through the scratch file, which steps rules 2 and 3 add and
-  keep, which source and destination are preferred, the order of the lines, that `survives_after`
-  isn't too low, and that `--plan` changes nothing in the other two files.
+- Planning: carrying each queued object, and its steps if there's a limit, through the scratch files,
+  which steps rules 2 and 3 add and keep, which source and destination are preferred, that the limit
+  is applied in the queue's order, that each step has one line, the order of the lines, that
+  `survives_after` isn't too low, and that neither `--plan` nor `--max-per-node` changes anything in
+  the other two files.
 - The summary, and that the search seldom gives up with `lower-bound`.
 - That the rules are true to a real cluster. The proofs take the input's word for where copies are.
 

@@ -194,13 +194,14 @@ none were. It took no more memory.
 
 ## What's proved, and what's tested
 The proofs run from the records that were read to the lines that are queued or called abandoned,
-and from a queued object to its steps.
+and from an object that the planner is given to its steps. Reading the input, getting every queued
+object to the planner, and writing the output are only tested.
 
 **Merging**
 - Each object comes once, in order, with the catalog's entry for it, every copy that was listed under
   its name, and no other. No record is skipped.
-- When an object is judged, a node is silent just when it has no open listing that's finished or has
-  got past that object. Merging changes no node's rack.
+- A node is silent for an object just when its listing wasn't read past that object, to a later one
+  or to its end line. Merging changes no node's rack.
 - A listing is set aside just when its header's time is outside the window. Nothing past that header
   is refused, and the listing adds no copy, and leaves its node silent, as a missing one does.
 - If any listing has a header, the run only goes on if one is within the window. No cataloged copy is
@@ -210,10 +211,13 @@ and from a queued object to its steps.
 
 **Abandoned copies**
 - A fragment written after the dump began is never called abandoned. Nor is one of the current
-  generation, or any other unless enough of the current one was listed to rebuild it without a
-  possibly moved copy. Every other copy is abandoned just when no copy of its generation was written
-  after the dump began, or within the grace and the skew before that.
-- No report calls more than the allowed share of the listed copies uncataloged.
+  generation.
+- Nothing of a cataloged object is called abandoned unless enough of its current generation was
+  listed to rebuild it without a possibly moved copy.
+- Every other copy is abandoned just when no copy of its generation was written after the dump began,
+  or within the grace and the skew before that.
+- The share of listed copies that's called uncataloged is checked on every run, and no report is
+  written if it's over `--max-uncataloged`.
 
 **Lost and unknown fragments**
 - A node that the catalog names twice for a fragment isn't read as two copies. That copy's time and
@@ -248,14 +252,17 @@ and from a queued object to its steps.
 - A step reads only copies of the current generation that were listed in place or are too new. A copy
   reads its own fragment, and a rebuild reads NEEDED different ones.
 - A step writes to a node whose listing was read to its end line, and which has no counted or unknown
-  copy of the object, even from an earlier step.
+  copy of the object, even from an earlier step. With `--max-per-node`, that's checked again for each
+  step that stays, and the run panics if it doesn't hold.
 - An object whose `survives` is -1, or that's marked `newer-generation`, gets no steps. Any other has
   a step for each lost fragment, unless the plan leaves a counted or unknown copy of it on every
   fully listed node. That's before any step is put off.
 - With `--max-per-node N`, no more than N of the steps that stay write to one node, and no other step
-  gets a line. An object's step is put off just when N steps have already stayed for its node, and
-  the others keep their order, fragments and destinations. The first two points above hold for the
-  steps that stay, without those that are put off. The third is checked again for each of them.
+  gets a line. The rules above on `survives_after` and on what a step reads still hold when only the
+  steps that stay are done.
+- A step is put off just when its node is full, and the others keep their order, fragments and
+  destinations. That's proved of the code that cuts down one object's steps. That it's given all of
+  those steps, and N rather than a lower limit, is only tested.
 - No file is replaced until the plan has been written. An old plan is only removed once all of the
   input has been accepted, and the other two files have been written.
 
@@ -268,11 +275,11 @@ checks. The proofs don't rule out a panic, or show that good input is accepted.
   including the nodes' racks and the headers' times, and refusing a nodes file that's cut short.
 - Writing: the text of each output line, copying a rank's lines out of memory and the scratch file,
   passing the lines to their files, and the order in which the files are replaced.
-- Planning: carrying each queued object, and its steps if there's a limit, through the scratch files,
-  which steps rules 2 and 3 add and keep, which source and destination are preferred, that the limit
-  is applied in the queue's order, that each step has one line, the order of the lines, that
-  `survives_after` isn't too low, and that neither `--plan` nor `--max-per-node` changes anything in
-  the other two files.
+- Planning: that every queued object reaches the planner unchanged, which steps are added and kept to
+  reach the target, which source and destination are preferred, and that `survives_after` isn't too low.
+- plan.tsv: that the limit is applied to the whole plan in the queue's order, that each step that
+  stays has one line, and the order of the lines.
+- That neither `--plan` nor `--max-per-node` changes anything in the other two files.
 - The summary, and that the search seldom gives up with `lower-bound`.
 - That the rules are true to a real cluster. The proofs take the input's word for where copies are.
 

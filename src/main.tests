@@ -1090,3 +1090,41 @@ test "a bad limit, or one with no plan, is named, and leaves the last report" wi
     }
   })
 }
+
+test "a copy that readers can't find doesn't get the last good generation removed" with scenarios {
+  scenarios.run(main, autostart: false, () => {
+    write_cluster(
+      ["x 2 2 OLD a -"],
+      [
+        "T08:00:00Z\nx 1 0 OLDER\nx 2 0 OLD\nend 2\n",
+        "T08:00:00Z\nx 1 1 OLDER\nx 2 1 OLD\nend 2\n",
+      ],
+    )
+    summary = summary_of(queued: "1 of 1", oldest: "08:00", listed: "2 of 2", held_back: 2)
+    expect run_command(command) == CommandResult { stdout: summary }
+    expect rows("abandoned").is_empty() and rows("repairs") == ["0 0 0 x 2 - - - - unrecorded"]
+  })
+}
+
+test "a copy on a node that's named for another fragment gets nothing removed" with scenarios {
+  scenarios.run(main, autostart: false, () => {
+    write_cluster(
+      ["x 2 2 OLD a b c", "y 2 2 OLD a b c"],
+      [
+        "T08:00:00Z\nx 1 0 OLDER\nx 2 0 OLD\ny 1 0 OLDER\ny 2 0 OLD\nend 4\n",
+        "T08:00:00Z\nx 3 1 OLD\ny 2 1 OLD\nend 2\n",
+        "T08:00:00Z\nx 2 1 OLD\ny 2 1 OLD\nend 2\n",
+      ],
+    )
+    summary = summary_of(
+      queued: "2 of 2",
+      oldest: "08:00",
+      listed: "3 of 3",
+      lost: 2,
+      abandoned: 1,
+      held_back: 2,
+    )
+    expect run_command(command) == CommandResult { stdout: summary }
+    expect rows("abandoned") == ["a y 1 0 2026-12-31T00:00:00.000Z superseded"]
+  })
+}

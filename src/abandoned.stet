@@ -12,6 +12,13 @@ pub fn reason(entry: Entry?, sighting: Sighting) -> Reason {
   if sighting.generation < current.generation { :superseded } else { :uncommitted }
 }
 
+// The catalog sends readers to this copy: it names this node for this generation and fragment.
+spec fn is_named(sighting: Sighting, entry: Entry) -> Bool {
+  sighting.generation == entry.generation
+    and sighting.index < entry.fragments.size
+    and any home in entry.fragments[Int(sighting.index)] { home.node == sighting.node }
+}
+
 spec fn was_in_place(entry: Entry, sightings: [Sighting], index: Int, skew: Duration) -> Bool {
   any sighting in sightings { health.is_in_place(sighting, entry, index, skew) }
 }
@@ -94,4 +101,18 @@ pub fn abandoned_copies(object: Object, timing: Timing) -> List<Sighting> {
 
   unsettled = unsettled_generations(object.sightings, timing)
   unused.filter(sighting => not unsettled.has(sighting.generation))
+}
+
+// A copy that the catalog doesn't name never gets another copy removed. If any such copies are left
+// out of the listings, the others that were abandoned still are.
+pub proof fn unnamed_copies_remove_nothing(object: Object, fewer: Object, timing: Timing) {
+  require fewer.entry == object.entry
+  require every sighting in fewer.sightings { object.sightings.has(sighting) }
+  require every sighting in object.sightings {
+    if object.entry is some(entry) and is_named(sighting, entry) { fewer.sightings.has(sighting) }
+  }
+
+  claim every sighting in abandoned_copies(object, timing) {
+    if fewer.sightings.has(sighting) { abandoned_copies(fewer, timing).has(sighting) }
+  }
 }

@@ -21,6 +21,7 @@ Should `--max-per-node` change `survives_after`? The ticket says that the other 
 15. Every step can be carried out: it reads only copies of the current generation that were listed in place or are too new, NEEDED different fragments for a rebuild, and writes to a fully listed node.
 16. Neither `--plan` nor `--max-per-node` changes anything in repairs.tsv or abandoned.tsv.
 17. With `--max-per-node N`, no node is the destination of more than N steps in plan.tsv.
+18. A copy that the catalog doesn't name never gets another copy removed.
 
 ## Other rules
 The owner has settled these five choices:
@@ -36,7 +37,7 @@ The rest:
 - A last line with no newline is ignored in a listing, since it may be torn. So is the catalog's, which leaves the dump unfinished.
 - A listing that has only its header is judged by that header. Outside the window it's set aside. Within it, its node is silent, but it keeps the run from being refused for having every listing set aside.
 - A listing that's a link has to point inside the listings folder, or the run exits with 3. If it points at nothing there, its node is silent.
-- A copy of the current generation counts wherever it's found, unless it's possibly moved. It's never abandoned, even if it's surplus. One whose index the object doesn't have counts for nothing, and is kept.
+- A copy of the current generation counts in the queue and the plan wherever it's found, unless it's possibly moved. It's never abandoned, even if it's surplus. One whose index the object doesn't have counts for nothing, and is kept.
 - Times are kept to the microsecond, so compare abandoned.tsv's `written` with a copy's time at that precision.
 - The summary is printed last. If that fails, the run exits with 3, although the report has been replaced.
 - A run waits for any other that's writing in the same folder, and clears the temporary files that a killed one left there.

@@ -141,9 +141,9 @@ time plus the skew.** A copy that was listed before it went may then still be co
 **abandoned.tsv** has the copies of objects that the catalog doesn't have (`uncataloged`), of earlier
 generations (`superseded`), and of later ones that never reached it (`uncommitted`). A generation is
 held back if any copy of it was written after the dump began, or within the grace and the skew before
-that. All of an object's generations are held back unless the listings show enough to rebuild the
-current one without a possibly moved copy. A node may have changed since its listing, so remove a
-copy only if it still has the time in `written`.
+that. All of a cataloged object's generations are held back unless NEEDED different fragments of the
+current one were each listed by a node that the catalog names for that fragment. A node may have
+changed since its listing, so remove a copy only if it still has the time in `written`.
 
 **plan.tsv** has a line for each step, which adds one copy of a fragment. Objects come in the queue's
 order, and their steps in the order planned. A *counted* copy is one that counts toward `survives`. A
@@ -212,10 +212,11 @@ object to the planner, and writing the output are only tested.
 **Abandoned copies**
 - A fragment written after the dump began is never called abandoned. Nor is one of the current
   generation.
-- Nothing of a cataloged object is called abandoned unless enough of its current generation was
-  listed to rebuild it without a possibly moved copy.
+- Nothing of a cataloged object is called abandoned unless NEEDED different fragments of its current
+  generation were each listed by a node that the catalog names for that fragment.
 - Every other copy is abandoned just when no copy of its generation was written after the dump began,
   or within the grace and the skew before that.
+- A copy that the catalog doesn't name never gets another copy of its object called abandoned.
 - The share of listed copies that's called uncataloged is checked on every run, and no report is
   written if it's over `--max-uncataloged`.
 

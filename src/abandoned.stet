@@ -1,6 +1,5 @@
 // Which copies are safe to remove.
 import ./cluster { Entry, Object, Sighting, Timing }
-import ./health
 
 pub type Reason =
   | uncataloged  // The catalog has no such object.
@@ -19,32 +18,33 @@ spec fn is_named(sighting: Sighting, entry: Entry) -> Bool {
     and any home in entry.fragments[Int(sighting.index)] { home.node == sighting.node }
 }
 
-spec fn was_in_place(entry: Entry, sightings: [Sighting], index: Int, skew: Duration) -> Bool {
-  any sighting in sightings { health.is_in_place(sighting, entry, index, skew) }
+spec fn was_seen_at_home(entry: Entry, sightings: [Sighting], index: Int) -> Bool {
+  any sighting in sightings { sighting.index == index and is_named(sighting, entry) }
 }
 
-// Enough different fragments of the entry's own generation were listed to rebuild it, leaving out
-// the copies that may have been moved.
-pub spec fn was_seen_whole(entry: Entry, sightings: [Sighting], skew: Duration) -> Bool {
-  range_list(0, entry.fragments.size).count(index => was_in_place(entry, sightings, index, skew))
+// Enough different fragments of the entry's own generation to rebuild it were each listed by a node
+// that the catalog names for that fragment.
+pub spec fn was_seen_whole(entry: Entry, sightings: [Sighting]) -> Bool {
+  range_list(0, entry.fragments.size).count(index => was_seen_at_home(entry, sightings, index))
     >= entry.needed
 }
 
-// A copy that's presumed to exist, or that may have been moved, can't justify a removal.
-fn can_rebuild(entry: Entry, sightings: [Sighting], skew: Duration) -> Bool {
-  claim result == was_seen_whole(entry, sightings, skew)
+// A copy that's only presumed to exist, or that readers can't find, can't justify a removal.
+fn can_rebuild(entry: Entry, sightings: [Sighting]) -> Bool {
+  claim result == was_seen_whole(entry, sightings)
 
-  var count = 0
-  for index, found in health.holders(entry, sightings, skew) {
-    // A fragment was seen just when one of its copies was in place.
-    prove found.seen.is_empty() or was_in_place(entry, sightings, index, skew)
+  var is_at_home = List.filled(entry.fragments.size, false)
+  for at, sighting in sightings {
+    invariant every index, is_found in is_at_home {
+      is_found == was_seen_at_home(entry, sightings[..at], index)
+    }
 
-    prove not found.seen.is_empty() or not was_in_place(entry, sightings, index, skew)
-
-    if not found.seen.is_empty() { count += 1 }
+    if sighting.generation != entry.generation or sighting.index >= is_at_home.size { continue }
+    index = Int(sighting.index)
+    if entry.fragments[index].any(home => home.node == sighting.node) { is_at_home[index] = true }
   }
 
-  count >= entry.needed
+  is_at_home.count(is_found => is_found) >= entry.needed
 }
 
 // One recent copy holds back its whole generation, whose upload may still be going on.
@@ -77,8 +77,7 @@ pub fn abandoned_copies(object: Object, timing: Timing) -> List<Sighting> {
   // Nor is one of the current generation, or any other unless the current one can be rebuilt.
   claim every sighting in result {
     if object.entry is some(entry) {
-      sighting.generation != entry.generation
-        and was_seen_whole(entry, object.sightings, timing.skew)
+      sighting.generation != entry.generation and was_seen_whole(entry, object.sightings)
     }
   }
 
@@ -88,16 +87,13 @@ pub fn abandoned_copies(object: Object, timing: Timing) -> List<Sighting> {
       == (object.sightings.has(sighting)
         and is_settled(sighting.generation, object.sightings, timing)
         and if object.entry is some(entry) {
-          sighting.generation != entry.generation
-            and was_seen_whole(entry, object.sightings, timing.skew)
+          sighting.generation != entry.generation and was_seen_whole(entry, object.sightings)
         })
   }
 
   unused = object.sightings.filter(sighting => sighting.generation != object.entry?.generation)
   if unused.is_empty() { return [] }
-  if object.entry is some(entry) and not can_rebuild(entry, object.sightings, timing.skew) {
-    return []
-  }
+  if object.entry is some(entry) and not can_rebuild(entry, object.sightings) { return [] }
 
   unsettled = unsettled_generations(object.sightings, timing)
   unused.filter(sighting => not unsettled.has(sighting.generation))

@@ -54,7 +54,7 @@ pub spec fn is_copy_of(sighting: Sighting, entry: Entry, index: Int) -> Bool {
 }
 
 // This is a copy of that fragment, and the dump gives no reason to think that it has left.
-pub spec fn is_in_place(sighting: Sighting, entry: Entry, index: Int, skew: Duration) -> Bool {
+spec fn is_in_place(sighting: Sighting, entry: Entry, index: Int, skew: Duration) -> Bool {
   is_copy_of(sighting, entry, index)
     and not is_possibly_moved(sighting, entry.fragments[index], skew)
 }
@@ -86,10 +86,10 @@ spec fn may_have_left(
 }
 
 // The nodes that listed one fragment, divided as they are in a Fragment.
-pub data Holders { seen: List<NodeId> = [], possibly_moved: List<NodeId> = [] }
+data Holders { seen: List<NodeId> = [], possibly_moved: List<NodeId> = [] }
 
 // Returns the nodes that listed each of the entry's fragments.
-pub fn holders(entry: Entry, sightings: [Sighting], skew: Duration) -> List<Holders> {
+fn holders(entry: Entry, sightings: [Sighting], skew: Duration) -> List<Holders> {
   claim result.size == entry.fragments.size
   claim every index, found in result {
     every node: NodeId {

@@ -328,7 +328,8 @@ pub fn World.abandoned(self) -> Text {
         var reason = "uncataloged"
         if @records.first_where(record => record.object == object) is some(record) {
           if item.generation == record.generation { continue }
-          if @fragments_left(record, [:seen]) < record.needed { continue }
+          at_home = record.homes.filter(home => @lists(record, home.index, home.node))
+          if Set.of(at_home.map(home => home.index)).size < record.needed { continue }
           reason = if item.generation > record.generation { "uncommitted" } else { "superseded" }
         }
 

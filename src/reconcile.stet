@@ -46,9 +46,7 @@ pub fn reconcile(
     last Merge.next returned some(merged)
       and merged == object
       and object.sightings.has(sighting)
-      and if object.entry is some(entry) {
-        abandoned.was_seen_whole(entry, object.sightings, timing.skew)
-      }
+      and if object.entry is some(entry) { abandoned.was_seen_whole(entry, object.sightings) }
   }
 
   // Its generation has no copy that an upload may still be waiting to commit.

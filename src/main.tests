@@ -1128,3 +1128,21 @@ test "a copy on a node that's named for another fragment gets nothing removed" w
     expect rows("abandoned") == ["a y 1 0 2026-12-31T00:00:00.000Z superseded"]
   })
 }
+
+test "racks that look alike don't hide an object that's all in one" with scenarios {
+  (first, second) = each(
+    ("A", concat(["A", [0xa0]])),
+    ("A", concat(["A", [0xad]])),
+    ("A", concat(["A", "\u{2800}"])),
+    ("\u{e9}", concat(["e", "\u{301}"])),
+  )
+  scenarios.run(main, autostart: false, () => {
+    write_racks(["x 1 1 OLD a1 a2"], ["a1 x0", "a2 x1"])
+    write_file("nodes", "a1\tHall 2/row #3~\na2\tHall 2/row #3~\n")
+    expect run_command(command).exit_code == 0 and rows("repairs") == ["0 0 1 x 1 - - - - -"]
+
+    write_file("nodes", concat(["a1\t{first}\na2\t", second, "\n"]))
+    line_number = if first == "A" { 2 } else { 1 }
+    expect refusal().starts_with("reconcile: nodes:{line_number}: the rack ")
+  })
+}

@@ -15,6 +15,16 @@ pub type Roster {
   node_ids: Map<List<u8>, NodeId> = Map(),
   rack_ids: Map<List<u8>, Size> = Map(),
 }
+  // Racks can only differ by something that a reader of the nodes file can see.
+  claim every rack, _ in @rack_ids { is_plain_to_see(rack) }
+
+// It's printable ASCII, with no space at either end.
+spec fn is_plain_to_see(name: [u8]) -> Bool {
+  name.size > 0
+    and name[0] != 0x20
+    and name[name.size - 1] != 0x20
+    and every byte in name { 0x20 <= byte <= 0x7e }
+}
 
 pub fn Roster.new() -> Roster { Roster {} }
 

@@ -50,6 +50,19 @@ test "a rack's name can be in any script or encoding" {
   expect roster.nodes.map(node => node.rack) == [0, 1, 0, 2, 3, 4, 5]
 }
 
+test "a rack's name can have just the printable ASCII bytes, with no space at either end" {
+  (before, after) = each(("", ""), ("", "A"), ("A", ""), ("A", "B"))
+  for byte in 0..=0xff {
+    var roster = Roster.new()
+    line = concat(["d\t{before}", [u8(byte)], after])
+    if 0x21 <= byte <= 0x7e or (byte == 0x20 and before != "" and after != "") {
+      expect roster.add(line) succeeds
+    } else {
+      expect roster.add(line) fails Malformed { message } and message.contains("rack")
+    }
+  }
+}
+
 test "a header says when its file began, in any time zone" {
   expect parse_catalog_header("catalog\t1970-01-01T02:00:00+01:00") == minute(60)
   expect parse_listing_header("listing\ta\t{start}", "a") == minute(0)

@@ -72,8 +72,8 @@ overwrite.
 
 **The nodes file** has `NODE RACK` for every node, including those that didn't answer. A node's name
 has letters, digits and `. _ : -`. Racks are the same only if they're spelled the same, so a rack's
-name can't have a space at either end, or a character that can't be seen, such as a no-break space.
-It has no end line, but its last line has to end with a newline.
+name has to be printable ASCII (bytes 20 to 7E in hex), with no space at either end. The file has no
+end line, but its last line has to end with a newline.
 
 **The catalog** has one line for each object, sorted by the bytes of its name:
 
@@ -202,6 +202,7 @@ object to the planner, and writing the output are only tested.
   its name, and no other. No record is skipped.
 - A node is silent for an object just when its listing wasn't read past that object, to a later one
   or to its end line. Merging changes no node's rack.
+- No rack is accepted unless its name is printable ASCII, with no space at either end.
 - A listing is set aside just when its header's time is outside the window. Nothing past that header
   is refused, and the listing adds no copy, and leaves its node silent, as a missing one does.
 - If any listing has a header, the run only goes on if one is within the window. No cataloged copy is

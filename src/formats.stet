@@ -1,6 +1,5 @@
 // The lines of the input files, whose fields are separated by tabs. README.md describes them.
 import time
-import unicode
 import ./cluster { Entry, Home, Node, NodeId, Sighting }
 
 pub data Malformed { message: Text }
@@ -35,15 +34,11 @@ const name_bytes = ascii_set_where(c => {
   c is 'a'..='z' | 'A'..='Z' | '0'..='9' | '.' | '_' | ':' | '-'
 })
 
-// This includes every space but the plain one.
-fn is_invisible(char: Char) -> Bool {
-  not unicode.is_printable(char) or unicode.is_default_ignorable(char)
-}
-
 // Adds a line of the nodes file.
 pub fn Roster.add(edit self, line: [u8]) {
-  [name, rack] =
-    line.split('\t').list() else fail malformed("expected NODE and RACK, with a tab between")
+  [name, rack] = line.split('\t').list()
+    else fail malformed("expected NODE and RACK, with a tab between and none in the rack's name")
+
   if name.is_empty() or name == "-" or not name.all(byte => name_bytes.has(byte)) {
     fail malformed("{quoted(name)} isn't a node's name, which has letters, digits and . _ : -")
   }
@@ -53,9 +48,9 @@ pub fn Roster.add(edit self, line: [u8]) {
     fail malformed("the rack {quoted(rack)} is blank, or has a space at one end")
   }
 
-  if rack.utf8_lossy().char_list().first_where(char => is_invisible(char)) is some(char) {
-    code = Int(char).hex(4).upper_ascii()
-    fail malformed("the rack {quoted(rack)} has a character that can't be seen, U+{code}")
+  if rack.first_where(byte => byte is not ' '..='~') is some(byte) {
+    code = Int(byte).hex(2).upper_ascii()
+    fail malformed("the rack {quoted(rack)} has the byte {code}, which isn't printable ASCII")
   }
 
   if @node_ids.has(name) { fail malformed("the node {quoted(name)} appears twice") }

@@ -41,13 +41,14 @@ test "a character that can't be seen never makes a new rack" {
   }
 }
 
-test "a rack's name can be in any script or encoding" {
+test "a rack's name in another script or encoding is refused" {
   var roster = sample_roster()
-  roster.add("d\tSalle é, baie #2")
-  roster.add("e\t机架 2")
-  roster.add(concat(["f\tr", [0xe4]]))
-  roster.add(concat(["g\tr", [0xf6]]))
-  expect roster.nodes.map(node => node.rack) == [0, 1, 0, 2, 3, 4, 5]
+  expect roster.add("d\tSalle é, baie #2") fails Malformed { .. }
+  expect roster.add("e\t机架 2") fails Malformed { .. }
+  expect roster.add(concat(["f\tr", [0xe4]])) fails Malformed { .. }
+  expect roster.add(concat(["g\tr", [0xf6]])) fails Malformed {
+    message: "the rack \"r\u{fffd}\" has the byte F6, which isn't printable ASCII",
+  }
 }
 
 test "a rack's name can have just the printable ASCII bytes, with no space at either end" {

@@ -1146,3 +1146,20 @@ test "racks that look alike don't hide an object that's all in one" with scenari
     expect refusal().starts_with("reconcile: nodes:{line_number}: the rack ")
   })
 }
+
+test "a run with no listings leaves the last report" with scenarios {
+  with_example(() => {
+    expect run_command("{command} --plan").exit_code == 0
+    before = report_in("out")
+
+    write_file("zipped/a1.list.gz", a1)
+    write_file("zipped/b1.list", "")
+    zipped = command.replace(" in ", " zipped ")
+    result = run_command(zipped)
+    expect (result.exit_code, result.stdout) == (1, "")
+    expect result.stderr.contains("--listings") and report_in("out") == before
+
+    write_fields("zipped/b1.list", "listing b1 T08:00:00Z\n")
+    expect run_command(zipped).stdout.contains("nodes fully listed: 0 of 5\n")
+  })
+}

@@ -5,6 +5,7 @@ import io
 import system
 import ./backlog { Backlog }
 import ./cluster { Entry, Margin, Timing }
+import ./formats
 import ./merge { Merge }
 import ./plan { limit_plan, plan_repairs, sort_plans }
 import ./reconcile { Percent, reconcile }
@@ -76,6 +77,14 @@ fn run(options: Options) {
 
   // Nor is any file replaced, which is a save's last step, until then.
   claim before Disk.publish { reconcile returned _ and write_queue returned _ }
+
+  // No report is written unless some listing's header is within the window.
+  claim before Disk.publish {
+    last formats.parse_catalog_header(_) returned dump_began
+      and any formats.parse_listing_header(_, _) returned began {
+        dump_began - options.window <= began <= dump_began + options.window
+      }
+  }
 
   out = options.out.path()
   repairs_path: Path = "{out}/repairs.tsv"

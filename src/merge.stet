@@ -174,10 +174,9 @@ pub fn Merge.open(catalog_path: Path, nodes_path: Path, listings: Path, window: 
     last formats.parse_catalog_header(_) returned began and result.dump_began == began
   }
 
-  // If any listing says when it began, at least one bears that time out.
+  // At least one listing's header bears that time out.
   claim if succeeds {
-    formats.parse_listing_header never called
-      or any formats.parse_listing_header(_, _) returned began { result.is_in_window(began) }
+    any formats.parse_listing_header(_, _) returned began { result.is_in_window(began) }
   }
 
   // A bad line is never passed over, or taken for a node's silence.

@@ -22,6 +22,7 @@ Should `--max-per-node` change `survives_after`? The ticket says that the other 
 16. Neither `--plan` nor `--max-per-node` changes anything in repairs.tsv or abandoned.tsv.
 17. With `--max-per-node N`, no node is the destination of more than N steps in plan.tsv.
 18. A copy that the catalog doesn't name never gets another copy removed.
+19. No report is written unless some listing's header is within the window.
 
 ## Other rules
 The owner has settled these five choices:
@@ -35,7 +36,7 @@ The rest:
 - One malformed or unsorted line, or a wrong count on an end line, refuses the whole run, unless it's past the header of a listing that's set aside. To go on without that node, remove its listing.
 - A node that the catalog names, or that has a `.list` file, has to be in the nodes file, however old that listing is. Other files in the listings folder are ignored.
 - A last line with no newline is ignored in a listing, since it may be torn. So is the catalog's, which leaves the dump unfinished.
-- A listing that has only its header is judged by that header. Outside the window it's set aside. Within it, its node is silent, but it keeps the run from being refused for having every listing set aside.
+- A listing that has only its header is judged by that header. Outside the window it's set aside. Within it, its node is silent, but it's enough for rule 19.
 - A listing that's a link has to point inside the listings folder, or the run exits with 3. If it points at nothing there, its node is silent.
 - A copy of the current generation counts in the queue and the plan wherever it's found, unless it's possibly moved. It's never abandoned, even if it's surplus. One whose index the object doesn't have counts for nothing, and is kept.
 - Times are kept to the microsecond, so compare abandoned.tsv's `written` with a copy's time at that precision.

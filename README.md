@@ -98,7 +98,7 @@ with no listing is silent, and one whose listing stops early is silent from its 
 A listing that began outside the window is *set aside*. Nothing past its header is checked or
 counted, and its node is silent, as if it had no listing. The summary says `set aside: NODE`.
 
-The run is refused if some listing is set aside and no listing's header is within the window, or if
+The run is refused if no listing has a whole header, if all that have one are set aside, or if
 the catalog has a WRITTEN or an `@TIME` that's after the window. A listed copy's WRITTEN is believed,
 however late it is. No answer depends on the clock of the machine that runs the command.
 
@@ -205,7 +205,7 @@ object to the planner, and writing the output are only tested.
 - No rack is accepted unless its name is printable ASCII, with no space at either end.
 - A listing is set aside just when its header's time is outside the window. Nothing past that header
   is refused, and the listing adds no copy, and leaves its node silent, as a missing one does.
-- If any listing has a header, the run only goes on if one is within the window. No cataloged copy is
+- No file is replaced unless some listing's header is within the window. No cataloged copy is
   judged by a time after the window. Refusing the line that has such a time is only tested.
 - No file is replaced, and the run doesn't succeed, unless the catalog closed with an end line
   that counts all of its records, and no line was refused.

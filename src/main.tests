@@ -779,7 +779,7 @@ test "a dump that every listing disagrees with is refused, unless the window is 
   })
 }
 
-test "a header alone bears the dump out, and a cluster with no header needs none" with scenarios {
+test "a header alone bears the dump out, and a cluster with no header is refused" with scenarios {
   scenarios.run(main, autostart: false, () => {
     write_cluster(["x 1 1 OLD a b"], ["OLD\n", "T09:00:00Z\n"])
     expect run_command(command).stdout.contains("0 of 2\n  set aside: a\n  silent: b\n")
@@ -788,7 +788,7 @@ test "a header alone bears the dump out, and a cluster with no header needs none
     expect refusal().contains("--window")
 
     write_cluster(["x 1 1 OLD a b"], ["OLD", "T09:00:00Z"])
-    expect run_command(command).stdout.contains("0 of 2\n  silent: a\n  silent: b\n")
+    expect refusal() == "reconcile: the --listings folder has no NODE.list with a whole header\n"
   })
 }
 

@@ -200,8 +200,6 @@ pub fn Merge.open(catalog_path: Path, nodes_path: Path, listings: Path, window: 
   merge.advance_catalog()
   for node in 0..merge.roster.nodes.size {
     invariant merge.dump_began == dump_began
-    invariant formats.parse_listing_header never called
-      or any answer in merge.answers { answer != :silent }
     invariant (every answer in merge.answers { answer is :set_aside | :silent })
       or any formats.parse_listing_header(_, _) returned began { merge.is_in_window(began) }
 
@@ -209,8 +207,12 @@ pub fn Merge.open(catalog_path: Path, nodes_path: Path, listings: Path, window: 
     merge.answers.push(answer)
   }
 
+  if merge.answers.all(answer => answer is :silent) {
+    fail BadInput { message: "the --listings folder has no NODE.list with a whole header" }
+  }
+
   // If every listing disagrees with the dump, it's likelier that the dump's time is wrong.
-  if merge.answers.has(:set_aside) and merge.answers.all(answer => answer is :set_aside | :silent) {
+  if merge.answers.all(answer => answer is :set_aside | :silent) {
     fail BadInput {
       message: "no listing began within --window of the dump, which began at {dump_began}",
     }

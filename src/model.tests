@@ -345,9 +345,9 @@ pub fn World.abandoned(self) -> Text {
 
 // If the run is refused, returns a part of the message.
 pub fn World.refusal(self) -> Text? {
-  if @machines.any(machine => machine.is_set_aside)
-      and @machines.all(machine => machine.began is none) {
-    return "no listing began within --window"
+  if @machines.all(machine => machine.began is none) {
+    has_header = @machines.any(machine => machine.is_set_aside)
+    return if has_header { "no listing began within --window" } else { "--listings" }
   }
 
   for at, record in @records {

@@ -1163,3 +1163,40 @@ test "a run with no listings leaves the last report" with scenarios {
     expect run_command(zipped).stdout.contains("nodes fully listed: 0 of 5\n")
   })
 }
+
+test "a repeated line is one copy, reported where it first came with its latest time"
+    with scenarios {
+  scenarios.run(main, autostart: false, () => {
+    write_cluster(
+      ["x 2 1 OLD a b"],
+      [
+        "T08:00:00Z\nx 1 0 OLDER\nx 1 1 OLDER\nx 1 0 OLD\nx 2 0 OLD\nend 4\n",
+        "T08:00:00Z\nx 1 0 OLDER\nx 2 1 OLD\ny 1 0 T07:59:30Z\ny 1 0 T07:59:30Z\nend 4\n",
+      ],
+    )
+    summary =
+      summary_of(queued: "0 of 1", oldest: "08:00", listed: "2 of 2", abandoned: 3, held_back: 1)
+    expect run_command(command) == CommandResult { stdout: summary }
+    expect rows("abandoned") == [
+      "a x 1 0 2027-01-01T00:00:00.000Z superseded",
+      "a x 1 1 2026-12-31T00:00:00.000Z superseded",
+      "b x 1 0 2026-12-31T00:00:00.000Z superseded",
+    ]
+  })
+}
+
+test "a repeated line counts once on both sides of the uncataloged share" with scenarios {
+  scenarios.run(main, autostart: false, () => {
+    write_cluster(
+      ["x 1 1 OLD a b", "y 1 1 OLD a b"],
+      [
+        "T08:00:00Z\nx 1 0 OLD\ny 1 0 OLD\nz 1 0 OLD\nz 1 0 OLD\nend 4\n",
+        "T08:00:00Z\nx 1 1 OLD\ny 1 1 OLD\nend 2\n",
+      ],
+    )
+    summary = summary_of(queued: "0 of 2", oldest: "08:00", listed: "2 of 2", abandoned: 1)
+    expect run_command(command) == CommandResult { stdout: summary }
+    expect rows("abandoned") == ["a z 1 0 2027-01-01T00:00:00.000Z uncataloged"]
+    expect refusal("--max-uncataloged 19").contains(" 1 of the 5 ")
+  })
+}

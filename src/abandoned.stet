@@ -91,6 +91,10 @@ pub fn abandoned_copies(object: Object, timing: Timing) -> List<Sighting> {
         })
   }
 
+  claim if object.sightings.all_distinct(sighting => sighting.copy_id()) {
+    result.all_distinct(sighting => sighting.copy_id())
+  }
+
   unused = object.sightings.filter(sighting => sighting.generation != object.entry?.generation)
   if unused.is_empty() { return [] }
   if object.entry is some(entry) and not can_rebuild(entry, object.sightings) { return [] }

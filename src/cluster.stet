@@ -28,6 +28,11 @@ pub data Sighting {
   listing_began: Moment,
 }
 
+// What tells one of an object's copies from another: its node, generation and index.
+pub type CopyId = (NodeId, u64, u64)
+
+pub fn Sighting.copy_id(self) -> CopyId { (@node, @generation, @index) }
+
 // All that's known about one object. It has no entry if only the listings mention it.
 pub data Object { name: List<u8>, entry: Entry?, sightings: List<Sighting> }
 

@@ -288,6 +288,9 @@ pub spec fn Merge.is_fully_listed(self, node: Int) -> Bool {
   any cursor in @cursors { cursor.node == node and cursor.file.position == :finished }
 }
 
+// `next` has returned this object or a later one.
+pub spec fn Merge.has_reached(self, name: [u8]) -> Bool { is_up_to(name, @latest) }
+
 // The nodes, as they stand for the object that `next` returned last.
 pub fn Merge.nodes(self) -> [Node] { @roster.nodes }
 
@@ -347,6 +350,11 @@ pub fn Merge.next(edit self) -> Object? {
 
   claim if succeeds and result is some(object) {
     every sighting in object.sightings { was_listed(sighting, object.name, @cursors) }
+  }
+
+  // It has each copy once, however often that was listed.
+  claim if succeeds and result is some(object) {
+    object.sightings.all_distinct(sighting => sighting.copy_id())
   }
 
   // A node is silent just when it has no listing that's finished or has got past this object.

@@ -54,6 +54,13 @@ pub fn reconcile(
     abandoned.is_settled(sighting.generation, object.sightings, timing)
   }
 
+  // No copy gets two lines.
+  claim before report.abandoned_line(object, sighting, _) {
+    every report.abandoned_line(earlier_object, earlier, _) returned _ {
+      earlier_object.name != object.name or earlier.copy_id() != sighting.copy_id()
+    }
+  }
+
   // No object's abandoned copies are left out.
   claim if succeeds {
     after Merge.next(merged) returned some(object) {
@@ -109,6 +116,9 @@ pub fn reconcile(
   while merge.next() is some(object) {
     invariant summary.uncataloged == uncataloged_lines()
     invariant summary.listed == listed_copies()
+    invariant every report.abandoned_line(earlier, _, _) returned _ {
+      merge.has_reached(earlier.name)
+    }
 
     nodes = merge.nodes()
     summary.add_abandoned(object, list_abandoned(object, timing, nodes, write_abandoned))
@@ -151,6 +161,7 @@ fn list_abandoned(
     }
   }
 
+  claim every report.abandoned_line(listed, _, _) returned _ { listed.name == object.name }
   claim if succeeds {
     uncataloged_lines() == if object.entry is none { result } else { 0 }
   }
@@ -158,6 +169,7 @@ fn list_abandoned(
   copies = abandoned.abandoned_copies(object, timing)
   for at, sighting in copies {
     invariant uncataloged_lines() == if object.entry is none { at } else { 0 }
+    invariant every report.abandoned_line(_, earlier, _) returned _ { copies[..at].has(earlier) }
 
     write(report.abandoned_line(object, sighting, nodes))
   }

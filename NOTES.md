@@ -23,6 +23,7 @@ Should `--max-per-node` change `survives_after`? The ticket says that the other 
 17. With `--max-per-node N`, no node is the destination of more than N steps in plan.tsv.
 18. A copy that the catalog doesn't name never gets another copy removed.
 19. No report is written unless some listing's header is within the window.
+20. No copy is in abandoned.tsv twice.
 
 ## Other rules
 The owner has settled these five choices:

@@ -57,7 +57,7 @@ cluster, dumping last took the false alarms at the head of the queue from 137 to
 | `--skew TIME` | `1m` | The most by which a node's clock and the catalog's differ. |
 | `--window TIME` | `12h` | How long before or after the dump began a listing can begin, and how long after it the catalog's times can be. Exactly that long passes, and the skew isn't added. |
 | `--target N` | `1` | An object that has all of its copies is still queued if it can't survive N rack failures. |
-| `--max-uncataloged PERCENT` | `20` | The run is refused if more than this share of the listings' fragment lines would be abandoned as `uncataloged`. It's a whole number from 0 to 100. |
+| `--max-uncataloged PERCENT` | `20` | The run is refused if more than this share of the listed copies would be abandoned as `uncataloged`. It's a whole number from 0 to 100. |
 | `--plan` | off | Also write plan.tsv. **A successful run without it removes plan.tsv.** |
 | `--max-per-node N` | no limit | Cut the plan down so that at most N steps write to each node, serving the most endangered objects first. N is a whole number, 1 or more, and it needs `--plan`. |
 
@@ -90,7 +90,10 @@ where it was first named. It has the latest of its times, and a bare name's is W
 
     listing  NODE  TIME-THE-LISTING-BEGAN
     OBJECT   GENERATION  INDEX  WRITTEN
-    end      NUMBER-OF-FRAGMENTS
+    end      NUMBER-OF-FRAGMENT-LINES
+
+Lines of one listing with the same object, generation and index are one copy, adjacent or not. It's
+reported where it first came, with the latest of its times. Only the end line counts it more than once.
 
 The end line, with its newline, shows that a file is whole. A catalog without it is refused. A node
 with no listing is silent, and one whose listing stops early is silent from its last object on.
@@ -199,7 +202,8 @@ object to the planner, and writing the output are only tested.
 
 **Merging**
 - Each object comes once, in order, with the catalog's entry for it, every copy that was listed under
-  its name, and no other. No record is skipped.
+  its name, and no other. No record is skipped. A copy that's listed again comes once, with the latest
+  of its times. That it stays where it first came is only tested.
 - A node is silent for an object just when its listing wasn't read past that object, to a later one
   or to its end line. Merging changes no node's rack.
 - No rack is accepted unless its name is printable ASCII, with no space at either end.
@@ -218,6 +222,7 @@ object to the planner, and writing the output are only tested.
 - Every other copy is abandoned just when no copy of its generation was written after the dump began,
   or within the grace and the skew before that.
 - A copy that the catalog doesn't name never gets another copy of its object called abandoned.
+- No copy is called abandoned twice.
 - The share of listed copies that's called uncataloged is checked on every run, and no report is
   written if it's over `--max-uncataloged`.
 

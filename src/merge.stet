@@ -5,6 +5,7 @@ import system
 import ./cluster { Entry, Margin, Node, NodeId, Object, Sighting }
 import ./formats { Malformed, Roster }
 import ./records { BadInput, Record, RecordFile, bad_line, next_line }
+import ./repeats { has_copy, without_repeats }
 
 const listing_suffix = ".list"
 const byte_order_mark = "\u{feff}"
@@ -112,12 +113,13 @@ spec fn is_entry_of(entry: Entry?, record: Record, roster: Roster, window_end: M
   formats.parse_entry(record.line, roster, window_end) returns parsed and entry == parsed
 }
 
-// Each record that the listing passed since `latest` has this name, and is among the sightings.
+// Each record that the listing passed since `latest` has this name, and its copy was sighted.
 spec fn is_gathered(cursor: Cursor, latest: [u8]?, name: [u8], sightings: [Sighting]) -> Bool {
   every record in cursor.file.passed {
     is_up_to(record.name, latest)
-      or (record.name == name
-        and any sighting in sightings { is_read_from(sighting, record, cursor.node, cursor.began) })
+      or (record.name == name and any listed: Sighting {
+        is_read_from(listed, record, cursor.node, cursor.began) and has_copy(sightings, listed)
+      })
   }
 }
 
@@ -341,7 +343,7 @@ pub fn Merge.next(edit self) -> Object? {
     any record in @catalog.passed { record.name == object.name }
   }
 
-  // It has every copy that's listed under its name, and no others. No copy is skipped.
+  // It has every copy that's listed under its name, at its latest time, and no others.
   claim if succeeds and result is some(object) {
     every cursor in @cursors {
       is_gathered(cursor, old @latest, object.name, object.sightings)
@@ -396,7 +398,7 @@ pub fn Merge.next(edit self) -> Object? {
     none
   }
 
-  sightings = @take_sightings(name)
+  sightings = without_repeats(@take_sightings(name))
   @latest = proof_only(name)
   Object { name, entry, sightings }
 }

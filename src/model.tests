@@ -89,6 +89,13 @@ pub fn random_world(seed: u64) -> World {
 
       node = rng.below(machines.size)
       machines[node].stored.push(stray)
+
+      // The node may repeat any of its lines for this object, with another time.
+      if rng.below(3) == 0 {
+        lines = machines[node].stored.filter(item => item.object == object)
+        written = random_time(edit rng) + rng.below(2)
+        machines[node].stored.push(Stored { ..lines[rng.below(lines.size)], written })
+      }
     }
   }
 
@@ -197,13 +204,24 @@ pub fn World.files(self) -> List<(Text, Text)> {
   files + [("nodes", nodes), ("catalog", catalog + "end\t{@records.size}\n"), ("in/README", "")]
 }
 
-// Returns the world without the listings that are set aside. The rules below take that one.
+fn once_each(lines: [Stored]) -> List<Stored> {
+  var copies = List<Stored>()
+  for line in lines {
+    same = lines.filter(other => Stored { ..other, written: line.written } == line)
+    copies.push_unique(same.max_by(other => other.written) else panic("it has the line itself"))
+  }
+
+  copies
+}
+
+// Returns the world without the listings that are set aside, or repeated lines. The rules below
+// take that one.
 pub fn World.believed(self) -> World {
   machines = @machines.map(machine => {
     if machine.began is some(began) and (began - dump_began).abs() > @window {
       Machine { ..machine, began: none, stored: [], is_set_aside: true }
     } else {
-      machine
+      Machine { ..machine, stored: once_each(machine.stored) }
     }
   })
 

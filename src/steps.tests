@@ -1,4 +1,6 @@
+import random
 import ./samples { nodes_in }
+import ./survival { Survival }
 
 fn on(node: NodeId) -> Copies { Copies { counted: [node] } }
 
@@ -95,4 +97,32 @@ test "survives_after doesn't count on a step that's put off" {
 
   var stayed: List<Size> = [0, 2, 0, 0]
   expect staying(object, nodes, edit stayed) == ["2 rebuild 0@0 2 1", "0 copy 0@0 3 2"]
+}
+
+// The work is limited for each step, so if it grew exponentially with a code's width, codes this
+// wide would only get lower bounds.
+test "each step of a wide code's plan gets an exact survives_after" (seed: u64) {
+  var rng = random.new(seed)
+  width = 30 + rng.below(35)
+  rack_count = width + rng.below(3)
+  silent_racks = 1 + rng.below(4)
+  var nodes = nodes_in(List<Size>.filled_by(3 * rack_count, id => id % rack_count))
+  rng.shuffle(edit nodes)
+  for edit node in nodes {
+    if node.rack < silent_racks { node.listed = none }
+  }
+
+  var fragments = List.filled_by(width, rack => {
+    id = nodes.find_last_where(node => node.rack == rack) else panic("each rack has nodes")
+    if rack < silent_racks { Copies { unknown: [id] } } else { on(id) }
+  })
+
+  needed = width / 2 + rng.below(width / 3)
+  object = sample_object(needed, fragments, nodes)
+  steps = plan_steps(object, nodes, List<Size>.filled(nodes.size, 0), target: width - needed)
+  for step in steps {
+    fragments[step.index].counted.push(step.to)
+    expect survival(fragments.map(copies => racks_of(copies.counted, nodes)), needed)
+      == Survival { failures: step.survives_after }
+  }
 }

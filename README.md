@@ -188,8 +188,10 @@ took 17 seconds and 310 MB. All of the listings are open at once, so `ulimit -Hn
 
 `--plan` takes two more scratch files there, for the queued objects and for sorting their steps. On
 600 nodes, a million rebuilds took 2 seconds, and 15 million took 30 seconds and 116 MB, which is the
-same memory as without `--plan`. A million copies took 2 to 11 seconds. Each step is searched as an
-object is, so one that tangles a very wide object's duplicates can take the whole 50 ms.
+same memory as without `--plan`. A million copies took 2 to 20 seconds. For example, 45,000 objects
+that need 20 of 30 fragments, with one of their 30 racks silent, took 15 seconds for 1.1 million steps.
+Each step is judged as an object is. That's quick while duplicates tie each rack to only one or two
+others, but a step for a very wide object that's more tangled can take the whole 50 ms.
 
 `--max-per-node` takes one more scratch file, for sorting the whole plan, and searches each step that
 stays a second time. With 15 million steps, it added no time when half were put off, and a fifth when

@@ -4,11 +4,13 @@ import ./repairs
 import ./samples { minute, sample_timing, sighted }
 
 test "an object whose search gave up is marked, and still ranked" {
-  // 80 fragments, each in two of 100 racks, of which 52 have to be destroyed.
+  // 80 fragments, each in three of 100 racks, of which 52 have to be destroyed.
   var rng = random.new(1), sightings = List<Sighting>()
   nodes = List.filled_by(100, id => Node { name: "n{id}", rack: id, listed: minute(110) })
   for index in 0..80 {
-    sightings.extend([sighted(index, u64(index)), sighted(rng.below(100), u64(index))])
+    for node in [index, rng.below(100), rng.below(100)] {
+      sightings.push(sighted(node, u64(index)))
+    }
   }
 
   fragments = List<List<Home>>.filled_by(80, node => [Home { node, placed: minute(0) }])

@@ -2,8 +2,8 @@
 //
 // While each fragment is in one rack, the worst case is that the fullest racks fail. A fragment
 // with copies in several racks is only destroyed when all of them fail, which makes the question
-// NP-hard, so those cases are searched.
-part proofs/survival
+// NP-hard, so those cases are searched, unless the sweep in sweep.stet can answer.
+part sweep, proofs/survival, proofs/sweep
 
 // The racks that have a copy of one fragment. A rack may be repeated.
 pub type Racks = List<Size>
@@ -18,6 +18,9 @@ pub data Survival {
 
 // The number of copies that one object's search may visit, which takes a few tens of milliseconds.
 const search_budget = 2_000_000
+
+// With no more racks than this, the search is about as quick as a sweep, or quicker.
+const few_racks = 12
 
 // The weight of one fragment. Every number up to 16 divides it, so it usually splits evenly.
 const whole = 720_720
@@ -75,6 +78,10 @@ pub fn survival(fragments: [Racks], needed: Size, budget: Int = search_budget) -
   }
 
   if loads.all(load => not load.has_duplicate) { return Survival { failures: fatal - 1 } }
+
+  if loads.size > few_racks and fewest_by_sweep(present, spare + 1) is some(fewest) {
+    return Survival { failures: fewest - 1 }
+  }
 
   var budget_left = budget
   loop {

@@ -91,3 +91,31 @@ test "a fragment's weight needn't split evenly among its racks" {
   copies = each(17, 19, 23)
   expect survival([Racks.filled_by(copies, rack => rack)], 1) == Survival { failures: copies - 1 }
 }
+
+test "a sweep matches trying every set of racks" (seed: u64) {
+  var rng = random.new(seed)
+  fragments = List<Racks>.filled_by(1 + rng.below(10), _ => {
+    distinct(Racks.filled_by(1 + rng.below(3), _ => rng.below(max_open_racks)))
+  })
+
+  needed = 1 + rng.below(fragments.size)
+  expect fewest_by_sweep(fragments, fragments.size - needed + 1)
+    == slow_survival(fragments, needed) + 1
+}
+
+test "a ring of racks is swept in whatever order its fragments come" (seed: u64) {
+  var rng = random.new(seed)
+  var ring = List<Racks>.filled_by(100, index => [index, (index + 1) % 100])
+  rng.shuffle(edit ring)
+  expect fewest_by_sweep(ring, 40) == 41 and fewest_by_sweep(ring, 100) == 100
+}
+
+test "an object that's too tangled or too large to sweep is still searched" {
+  tangled = List<Racks>.filled_by(2, index => Racks.filled_by(17, rack => index + rack))
+  expect fewest_by_sweep(tangled, 2) is none
+  expect survival(tangled, 1) == Survival { failures: 17 }
+
+  large = List<Racks>.filled_by(300, index => [index, index + 1])
+  expect fewest_by_sweep(large, 3) is none
+  expect survival(large, 298) == Survival { failures: 3 }
+}

@@ -1,7 +1,7 @@
 # Notes
 
 ## Open question
-Should `--max-per-node` change `survives_after`? The ticket says that the other steps stay, and none of its cases puts off a step and keeps a later one of the same object. The later step's first number would count a copy that's never made, against rule 14. So it's worked out again from the steps that stay, and can be lower than without the option.
+Does rule 18 reach `--max-uncataloged`? Every listed copy counts in that share's total, so copies that the catalog doesn't name can bring a run under the cap, and its list is then written. They never put a copy on that list, so they're still counted.
 
 ## Rules that must always hold
 1. A fragment written after the catalog dump began is never called abandoned.

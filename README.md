@@ -68,7 +68,7 @@ which prints no summary and leaves the last report as it was, with 2 for a bad c
 ## Input
 In every file, fields are separated by one tab. Times are RFC 3339, as in `2027-01-07T09:00:00Z`.
 An object's name is any bytes but a tab or a newline. Generations are numbers that rise with each
-overwrite.
+overwrite, and when a name is deleted and made again.
 
 **The nodes file** has `NODE RACK` for every node, including those that didn't answer. A node's name
 has letters, digits and `. _ : -`. Racks are the same only if they're spelled the same, so a rack's
@@ -145,8 +145,14 @@ time plus the skew.** A copy that was listed before it went may then still be co
 generations (`superseded`), and of later ones that never reached it (`uncommitted`). A generation is
 held back if any copy of it was written after the dump began, or within the grace and the skew before
 that. All of a cataloged object's generations are held back unless NEEDED different fragments of the
-current one were each listed by a node that the catalog names for that fragment. A node may have
-changed since its listing, so remove a copy only if it still has the time in `written`.
+current one were each listed by a node that the catalog names for that fragment.
+
+**Ask the live catalog before any removal.** A node may also have changed since its listing, so remove
+a copy only if it still has the time in `written`. The input can't settle these three things:
+- An object that's renamed after the dump can have its live copies called abandoned.
+- So can one that's dumped from a lagging replica.
+- Generations have to keep rising when a name is deleted and made again. Otherwise the deleted
+  object's copies can be taken for the new one's.
 
 **plan.tsv** has a line for each step, which adds one copy of a fragment. Objects come in the queue's
 order, and their steps in the order planned. A *counted* copy is one that counts toward `survives`. A
@@ -289,7 +295,7 @@ checks. The proofs don't rule out a panic, or show that good input is accepted.
 - plan.tsv: that the limit is applied to the whole plan in the queue's order, that each step that
   stays has one line, and the order of the lines.
 - That neither `--plan` nor `--max-per-node` changes anything in the other two files.
-- The summary, and that the search seldom gives up with `lower-bound`.
+- The summary, how long a run takes, and that the search seldom gives up with `lower-bound`.
 - That the rules are true to a real cluster. The proofs take the input's word for where copies are.
 
 The tests compare all three files and the summary with a plain model that tries every set of racks,

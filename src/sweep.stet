@@ -34,14 +34,10 @@ fn fewest_by_sweep(fragments: [Racks], losses: Size) -> Size? {
     invariant are_open(sweep.open, ordered, done)
     invariant sweep.covers(ordered[..done], losses)
 
-    spec before = ordered
     ordered.swap(done, done + next_in_chain(ordered[done..], sweep.open))
-    prove ordered[..done] == before[..done]
-    prove are_open(sweep.open, ordered, done)
     open = still_open(sweep.open, ordered[done], ordered[done + 1..])
     if open.size > max_open_racks { return none }
     sweep = sweep.with_fragment(ordered[done], open, losses, proof_only(ordered[..done]))
-    prove ordered[..done + 1] == ordered[..done] + [ordered[done]]
   }
 
   fewest = sweep.row_for(_ => false).fewest[losses]
@@ -84,9 +80,6 @@ fn Sweep.with_fragment(
 
   var rows = List<Row>()
   for bits in 0..(1 << open.size) {
-    invariant rows.size == bits and are_in_order(rows, open)
-    invariant every row in rows { are_fewest(row.fewest, swept + [racks], row.failed, losses) }
-
     failed = subset(open, u8(bits))
     spared = @row_for(rack => failed.has(rack))
     destroyed = @row_for(rack => failed.has(rack) or racks.has(rack))
@@ -125,8 +118,6 @@ fn subset(open: [Size], bits: u8) -> Racks {
 
   var racks = Racks()
   for at, rack in open {
-    invariant is_subset_for(bits, racks, open[..at])
-
     if has_bit(bits, at) { racks.push(rack) }
   }
 

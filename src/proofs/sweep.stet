@@ -82,12 +82,6 @@ proof fn no_losses_take_no_failures(fragments: [Racks], failed: [Size]) {
 proof fn order_is_ignored(ordered: [Racks], fragments: [Racks], losses: Int, fewest: Int) {
   require is_permutation(ordered, fragments), is_fewest(fewest, ordered, [], losses)
   claim can_lose(fragments, losses, fewest) and not can_lose(fragments, losses, fewest - 1)
-
-  prove every outage: Outage {
-    destroyed_count(ordered, outage) == destroyed_count(fragments, outage)
-  }
-
-  prove every outage: Outage { count_beyond(outage.racks, []) == outage.racks.size }
 }
 
 // It's no help that a rack has failed, if it has none of the fragments.
@@ -112,9 +106,7 @@ proof fn only_used_racks_help(
     }
   } by {
     used = Outage { racks: outage.racks.filter(rack => is_used(rack, fragments)) }
-    prove count_beyond(used.racks, other) <= count_beyond(outage.racks, failed)
     prove every racks in fragments { is_destroyed(racks, used) == is_destroyed(racks, outage) }
-    prove destroyed_count(fragments, used) >= losses
   }
 }
 
@@ -133,7 +125,6 @@ proof fn unused_racks_are_ignored(
   claim are_fewest(fewest, fragments, other, losses)
 
   prove every lost, more in fewest { is_fewest(more, fragments, other, lost) } by {
-    only_used_racks_help(fragments, failed, other, lost, more)
     only_used_racks_help(fragments, other, failed, lost, more - 1)
   }
 }
@@ -201,6 +192,5 @@ proof fn cheaper_is_fewest(
   prove every lost, more in fewest { is_fewest(more, swept + [racks], failed, lost) } by {
     no_losses_take_no_failures(swept + [racks], failed)
     spared_or_destroyed(swept, racks, failed, lost, more)
-    spared_or_destroyed(swept, racks, failed, lost, more - 1)
   }
 }

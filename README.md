@@ -214,7 +214,8 @@ object to the planner, and writing the output are only tested.
   of its times. That it stays where it first came is only tested.
 - A node is silent for an object just when its listing wasn't read past that object, to a later one
   or to its end line. Merging changes no node's rack.
-- No rack is accepted unless its name is printable ASCII, with no space at either end.
+- Racks are only told apart by names that are printable ASCII, with no space at either end. Refusing
+  the line that has any other name is only tested.
 - A listing is set aside just when its header's time is outside the window. Nothing past that header
   is refused, and the listing adds no copy, and leaves its node silent, as a missing one does.
 - No file is replaced unless some listing's header is within the window. No cataloged copy is

@@ -2,6 +2,7 @@
 // the rules, so it shares their mistakes. These know nothing of the rules, and say where each copy
 // really is when the dump begins. Times are minutes after midnight, by the catalog's clock.
 import random
+import ./inputs { Dump, NodeInput, write_input }
 
 const dump_began = 30
 const skew = 1
@@ -71,45 +72,41 @@ fn random_stays(edit rng: random.Rng, index: Int, node_count: Int) -> List<Stay>
 
 fn clock(minute: Int) -> Text { "2027-01-07T00:{minute.zero_pad(2)}:00Z" }
 
-// Returns the name and the text of each input file.
-pub fn History.files(self) -> List<(Text, Text)> {
-  var files = List<(Text, Text)>(), nodes = "", catalog = "catalog\t{clock(dump_began)}\n"
-  for object in @objects {
-    catalog.add("{object.name}\t2\t{object.needed}\t{clock(0)}")
-    for index in 0..object.total {
-      homes = object.stays.filter(stay => stay.index == index and stay.until is none)
-      catalog.add("\t" + homes.map(stay => "n{stay.node}@{clock(stay.from)}").join(","))
-    }
+pub fn History.write(self) {
+  nodes = List.filled_by(@machines.size, node => {
+    NodeInput { name: "n{node}", rack: "rack {@machines[node].rack}", listing: @listing(node) }
+  })
 
-    catalog.add("\n")
-  }
-
-  for node, machine in @machines {
-    nodes.add("n{node}\track {machine.rack}\n")
-    files.push(("in/n{node}.list", @listing(node)))
-  }
-
-  files + [("nodes", nodes), ("catalog", catalog + "end\t{@objects.size}\n")]
+  write_input(Dump { began: clock(dump_began), records: @objects.map(each => each.entry()) }, nodes)
 }
 
-fn History.listing(self, node: Int) -> Text {
+fn Tracked.entry(self) -> Text {
+  fragments = List.filled_by(@total, index => {
+    homes = @stays.filter(stay => stay.index == index and stay.until is none)
+    homes.map(stay => "n{stay.node}@{clock(stay.from)}").join(",")
+  })
+
+  "{@name}\t2\t{@needed}\t{clock(0)}\t" + fragments.join("\t")
+}
+
+fn History.listing(self, node: Int) -> Dump {
   machine = @machines[node]
-  var lines = List<Text>()
+  var records = List<Text>()
   for number, object in @objects.first_items(machine.stops_after else object_count) {
-    if node == 0 { lines.push("{object.name}\t1\t0\t{clock(0)}\n") }
+    if node == 0 { records.push("{object.name}\t1\t0\t{clock(0)}") }
 
     // A move in the same minute comes just after the read.
     now = machine.began + number
     for stay in object.stays {
       has_left = stay.until is some(until) and until < now
       if stay.node == node and stay.from < now and not has_left and not stay.is_lost {
-        lines.push("{object.name}\t2\t{stay.index}\t{clock(stay.from)}\n")
+        records.push("{object.name}\t2\t{stay.index}\t{clock(stay.from)}")
       }
     }
   }
 
-  end = if machine.stops_after is none { "end\t{lines.size}\n" } else { "" }
-  "listing\tn{node}\t{clock(machine.began + machine.clock_error)}\n" + lines.join("") + end
+  began = clock(machine.began + machine.clock_error)
+  Dump { began, records, has_end_line: machine.stops_after is none }
 }
 
 // How many rack failures the object really survives, or -1 if it can't be rebuilt.

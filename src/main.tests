@@ -163,7 +163,7 @@ test "an input is never overwritten" with scenarios {
 }
 
 fn expect_as_modeled(given: World) {
-  for (name, text) in given.files() { write_file(name, text) }
+  given.write()
   world = given.believed()
   if world.refusal() is some(message) {
     expect refusal(world.options()).contains(message)
@@ -507,7 +507,7 @@ test "a move is judged by when the listing began, even if it stopped early" with
 }
 
 fn run_history(history: History, target: Int, options: Str = "") {
-  for (name, text) in history.files() { write_file(name, text) }
+  history.write()
   expect run_command("{command} {history_options} --target {target} {options}").exit_code == 0
 }
 
@@ -596,7 +596,7 @@ test "while writes go on, nothing that will be needed is abandoned, and nothing 
 ) with scenarios {
   uploads = random_uploads(seed)
   scenarios.run(main, autostart: false, () => {
-    for (name, text) in uploads.files() { write_file(name, text) }
+    uploads.write()
     result = run_command("{command} {uploads_options} {any_share}")
     expect result.exit_code == 0 and result.stdout.contains("fragments lost: 0\n")
     for row in rows("abandoned") {

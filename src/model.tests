@@ -1,6 +1,8 @@
 // A slow, plain model of the whole command, on small random clusters. It calls none of the
 // program's code. Times are minutes after midnight.
 import random
+import server/scenarios { write_file }
+import ./inputs { Dump, NodeInput, write_input }
 
 const dump_began = 30
 const rack_count = 4
@@ -173,35 +175,32 @@ fn list(items: [Text]) -> Text {
   if items.is_empty() { "-" } else { items.join(",") }
 }
 
-// Returns the name and the text of each input file.
-pub fn World.files(self) -> List<(Text, Text)> {
-  var files = List<(Text, Text)>(), nodes = "", catalog = "catalog\t{clock(dump_began)}\n"
-  for record in @records {
-    catalog.add("{record.object}\t{record.generation}\t{record.needed}\t{clock(record.written)}")
-    for index in 0..record.total {
-      homes = record.homes.filter(home => home.index == index).map(home => {
-        "n{home.node}" + if home.placed == record.written { "" } else { "@{clock(home.placed)}" }
-      })
+fn Record.line(self) -> Text {
+  fragments = List.filled_by(@total, index => {
+    list(@homes.filter(home => home.index == index).map(home => {
+      "n{home.node}" + if home.placed == @written { "" } else { "@{clock(home.placed)}" }
+    }))
+  })
 
-      catalog.add("\t{list(homes)}")
-    }
+  "{@object}\t{@generation}\t{@needed}\t{clock(@written)}\t" + fragments.join("\t")
+}
 
-    catalog.add("\n")
-  }
+fn Machine.listing(self) -> Dump? {
+  records = @stored.map(item => {
+    "{item.object}\t{item.generation}\t{item.index}\t{clock(item.written)}"
+  })
 
-  for node, machine in @machines {
-    nodes.add("n{node}\track {machine.rack}\n")
-    began = machine.began else continue
-    var listing = "listing\tn{node}\t{clock(began)}\n"
-    for item in machine.stored {
-      listing.add("{item.object}\t{item.generation}\t{item.index}\t{clock(item.written)}\n")
-    }
+  Dump { began: clock(try @began), records, has_end_line: @is_finished }
+}
 
-    if machine.is_finished { listing.add("end\t{machine.stored.size}\n") }
-    files.push(("in/n{node}.list", listing))
-  }
+pub fn World.write(self) {
+  nodes = List.filled_by(@machines.size, node => {
+    machine = @machines[node]
+    NodeInput { name: "n{node}", rack: "rack {machine.rack}", listing: machine.listing() }
+  })
 
-  files + [("nodes", nodes), ("catalog", catalog + "end\t{@records.size}\n"), ("in/README", "")]
+  write_input(Dump { began: clock(dump_began), records: @records.map(each => each.line()) }, nodes)
+  write_file("in/README", "")  // A file that isn't a listing is ignored.
 }
 
 fn once_each(lines: [Stored]) -> List<Stored> {

@@ -2,6 +2,7 @@
 // and listed. Like those in history.tests, they know none of the rules, only what really happened.
 // Times are minutes after midnight, by the catalog's clock. A read comes first in its minute.
 import random
+import ./inputs { Dump, NodeInput, write_input }
 
 const dump_began = 30
 const last_minute = 45
@@ -60,38 +61,37 @@ fn Upload.is_current(self, now: Int) -> Bool {
 
 fn clock(minute: Int) -> Text { "2027-01-07T01:{(minute + skew).zero_pad(2)}:00Z" }
 
-fn whole_file(header: Str, lines: [Text]) -> Text {
-  "{header}\n{lines.join("")}end\t{lines.size}\n"
+// An object's name is its number.
+pub fn Uploads.write(self) {
+  nodes = List.filled_by(node_count, node => {
+    NodeInput { name: "n{node}", rack: "r{node}", listing: @listing(node) }
+  })
+
+  write_input(@catalog(), nodes)
 }
 
-// Returns the name and the text of each input file. An object's name is its number.
-pub fn Uploads.files(self) -> List<(Text, Text)> {
-  var entries = List<Text>()
+fn Uploads.catalog(self) -> Dump {
+  var records = List<Text>()
   for object, uploads in @by_object {
     upload = uploads.first_where(each => each.is_current(dump_began + object)) else continue
     committed = upload.committed else panic("it's current")
-    entries.push("{object}\t{upload.generation}\t2\t{clock(committed)}\tn0\tn1\tn2\n")
+    records.push("{object}\t{upload.generation}\t2\t{clock(committed)}\tn0\tn1\tn2")
   }
 
-  var files: List<(Text, Text)> = [
-    ("nodes", "n0\tr0\nn1\tr1\nn2\tr2\n"),
-    ("catalog", whole_file("catalog\t{clock(dump_began)}", entries)),
-  ]
+  Dump { began: clock(dump_began), records }
+}
 
-  for node, machine in @machines {
-    var lines = List<Text>()
-    for object, uploads in @by_object {
-      for upload in uploads.filter(each => each.written[node] < machine.began + object) {
-        written = clock(upload.written[node] + machine.clock_error)
-        lines.push("{object}\t{upload.generation}\t{node}\t{written}\n")
-      }
+fn Uploads.listing(self, node: Int) -> Dump {
+  machine = @machines[node]
+  var records = List<Text>()
+  for object, uploads in @by_object {
+    for upload in uploads.filter(each => each.written[node] < machine.began + object) {
+      written = clock(upload.written[node] + machine.clock_error)
+      records.push("{object}\t{upload.generation}\t{node}\t{written}")
     }
-
-    header = "listing\tn{node}\t{clock(machine.began + machine.clock_error)}"
-    files.push(("in/n{node}.list", whole_file(header, lines)))
   }
 
-  files
+  Dump { began: clock(machine.began + machine.clock_error), records }
 }
 
 // Says whether the catalog has this generation when the dump reads the object, or ever after.

@@ -3,6 +3,7 @@ import server/scenarios {
   CommandResult, check_all_or_nothing, check_concurrent, main_host, read_file, run_command,
   write_file,
 }
+import ./clusters { cut_short, holder, listed, silent, write_cluster, write_fields }
 import ./history { History, history_options, random_history }
 import ./model { World, random_world, roomy_world }
 import ./uploads { random_uploads, uploads_options }
@@ -344,40 +345,11 @@ test "a damaged input never panics, and a cut one never adds to what's lost or a
   })
 }
 
-// Writes a node for each listing: a, b and so on, with a rack each. Fields are written with spaces,
-// T stands for the day of the dump, and OLD and OLDER for times long before.
-fn write_cluster(entries: [Str], listings: [Str]) {
-  var roster = ""
-  for at, listing in listings {
-    node = ["a", "b", "c", "d", "e"][at]
-    roster.add("{node} r{at + 1}\n")
-    write_fields("in/{node}.list", "listing {node} {listing}")
-  }
-
-  write_fields("nodes", roster)
-  write_catalog(entries)
-}
-
-fn write_catalog(entries: [Str]) {
-  lines = entries.map(entry => "{entry}\n").join("")
-  write_fields("catalog", "catalog T09:00:00Z\n{lines}end {entries.size}\n")
-}
-
-// Runs the command on such a cluster, and returns its summary.
-fn run_four_nodes(entries: [Str], listings: [Str; 4]) -> Text {
-  write_cluster(entries, listings)
+// Expects the run to succeed, and returns its summary.
+fn printed_summary() -> Text {
   result = run_command(command)
   expect result.exit_code == 0
   result.stdout
-}
-
-fn write_fields(path: Str, text: Str) {
-  dated = text
-    .replace(" T", " 2027-01-07T")
-    .replace("@T", "@2027-01-07T")
-    .replace("OLDER", "2026-12-31T00:00:00Z")
-    .replace("OLD", "2027-01-01T00:00:00Z")
-  write_file(path, dated.replace(" ", "\t"))
 }
 
 fn summary_of(
@@ -409,15 +381,16 @@ fn summary_of(
 
 test "a moved fragment isn't counted in the rack that it left" with scenarios {
   scenarios.run(main, autostart: false, () => {
-    summary = run_four_nodes(
+    write_cluster(
       ["x 1 2 OLD b@T08:00:00Z b c"],
       [
-        "T07:00:00Z\nx 1 0 OLD\nend 1\n",
-        "T09:00:00Z\nx 1 0 T08:00:00Z\nx 1 1 OLD\nend 2\n",
-        "T09:00:00Z\nx 1 2 OLD\nend 1\n",
-        "T09:00:00Z\nend 0\n",
+        listed("a", "T07:00:00Z", ["x 1 0 OLD"]),
+        listed("b", "T09:00:00Z", ["x 1 0 T08:00:00Z", "x 1 1 OLD"]),
+        listed("c", "T09:00:00Z", ["x 1 2 OLD"]),
+        listed("d", "T09:00:00Z", []),
       ],
     )
+    summary = printed_summary()
     expect rows("repairs") == ["0 1 1 x 1 - 0@a - - -"] and rows("abandoned").is_empty()
     expect summary == summary_of(queued: "1 of 1", unknown: 1)
   })
@@ -425,15 +398,16 @@ test "a moved fragment isn't counted in the rack that it left" with scenarios {
 
 test "a move to an empty rack queues nothing" with scenarios {
   scenarios.run(main, autostart: false, () => {
-    summary = run_four_nodes(
+    write_cluster(
       ["x 1 2 OLD d@T08:00:00Z b c"],
       [
-        "T07:00:00Z\nx 1 0 OLD\nend 1\n",
-        "T09:00:00Z\nx 1 1 OLD\nend 1\n",
-        "T09:00:00Z\nx 1 2 OLD\nend 1\n",
-        "T09:00:00Z\nx 1 0 T08:00:00Z\nend 1\n",
+        listed("a", "T07:00:00Z", ["x 1 0 OLD"]),
+        listed("b", "T09:00:00Z", ["x 1 1 OLD"]),
+        listed("c", "T09:00:00Z", ["x 1 2 OLD"]),
+        listed("d", "T09:00:00Z", ["x 1 0 T08:00:00Z"]),
       ],
     )
+    summary = printed_summary()
     expect rows("repairs").is_empty() and rows("abandoned").is_empty()
     expect summary == summary_of(queued: "0 of 1", unknown: 1)
   })
@@ -441,15 +415,18 @@ test "a move to an empty rack queues nothing" with scenarios {
 
 test "a copy counts if its listing began more than the skew after the move" with scenarios {
   scenarios.run(main, autostart: false, () => {
-    summary = run_four_nodes(
+    write_cluster(
       ["x 1 2 OLD b@T08:00:00Z b c", "y 1 2 OLD b@T07:59:59Z b c"],
       [
-        "T08:01:00Z\nx 1 0 OLD\ny 1 0 OLD\nend 2\n",
-        "T09:00:00Z\nx 1 0 T08:00:00Z\nx 1 1 OLD\ny 1 0 T07:59:59Z\ny 1 1 OLD\nend 4\n",
-        "T09:00:00Z\nx 1 2 OLD\ny 1 2 OLD\nend 2\n",
-        "T09:00:00Z\nend 0\n",
+        listed("a", "T08:01:00Z", ["x 1 0 OLD", "y 1 0 OLD"]),
+        listed("b", "T09:00:00Z", [
+          "x 1 0 T08:00:00Z", "x 1 1 OLD", "y 1 0 T07:59:59Z", "y 1 1 OLD",
+        ]),
+        listed("c", "T09:00:00Z", ["x 1 2 OLD", "y 1 2 OLD"]),
+        listed("d", "T09:00:00Z", []),
       ],
     )
+    summary = printed_summary()
     expect rows("repairs") == ["0 1 1 x 1 - 0@a - - -"] and rows("abandoned").is_empty()
     expect summary == summary_of(queued: "1 of 2", unknown: 1, oldest: "08:01")
   })
@@ -457,15 +434,16 @@ test "a copy counts if its listing began more than the skew after the move" with
 
 test "a possibly moved copy isn't lost, and gets nothing removed" with scenarios {
   scenarios.run(main, autostart: false, () => {
-    summary = run_four_nodes(
+    write_cluster(
       ["x 2 2 OLD d@T08:00:00Z b c"],
       [
-        "T07:00:00Z\nx 2 0 OLD\nend 1\n",
-        "T09:00:00Z\nx 1 1 OLDER\nx 2 1 OLD\nend 2\n",
-        "T09:00:00Z\nend 0\n",
-        "T09:00:00Z\nend 0\n",
+        listed("a", "T07:00:00Z", ["x 2 0 OLD"]),
+        listed("b", "T09:00:00Z", ["x 1 1 OLDER", "x 2 1 OLD"]),
+        listed("c", "T09:00:00Z", []),
+        listed("d", "T09:00:00Z", []),
       ],
     )
+    summary = printed_summary()
     expect rows("abandoned").is_empty()
     expect rows("repairs") == ["-1 0 -1 x 2 2 0@a 0@d,2@c - -"]
     expect summary
@@ -475,15 +453,16 @@ test "a possibly moved copy isn't lost, and gets nothing removed" with scenarios
 
 test "a copy counts if the catalog still names it, or only another fragment moved" with scenarios {
   scenarios.run(main, autostart: false, () => {
-    summary = run_four_nodes(
+    write_cluster(
       ["x 1 2 OLD a,b@T08:00:00Z b c", "y 1 2 OLD b b d@T08:00:00Z"],
       [
-        "T07:00:00Z\nx 1 0 OLD\ny 1 0 OLD\nend 2\n",
-        "T09:00:00Z\nx 1 0 T08:00:00Z\nx 1 1 OLD\ny 1 0 OLD\ny 1 1 OLD\nend 4\n",
-        "T09:00:00Z\nx 1 2 OLD\nend 1\n",
-        "T09:00:00Z\ny 1 2 T08:00:00Z\nend 1\n",
+        listed("a", "T07:00:00Z", ["x 1 0 OLD", "y 1 0 OLD"]),
+        listed("b", "T09:00:00Z", ["x 1 0 T08:00:00Z", "x 1 1 OLD", "y 1 0 OLD", "y 1 1 OLD"]),
+        listed("c", "T09:00:00Z", ["x 1 2 OLD"]),
+        listed("d", "T09:00:00Z", ["y 1 2 T08:00:00Z"]),
       ],
     )
+    summary = printed_summary()
     expect rows("repairs").is_empty() and rows("abandoned").is_empty()
     expect summary == summary_of(queued: "0 of 2", unknown: 0)
   })
@@ -491,18 +470,21 @@ test "a copy counts if the catalog still names it, or only another fragment move
 
 test "a move is judged by when the listing began, even if it stopped early" with scenarios {
   scenarios.run(main, autostart: false, () => {
-    summary = run_four_nodes(
+    write_cluster(
       ["x 1 2 OLD b@T08:00:00Z b c", "y 1 2 OLD b@T08:00:00Z b c"],
       [
-        "T07:00:00Z\nx 1 0 OLD\n",
-        "T09:00:00Z\nx 1 0 T08:00:00Z\nx 1 1 OLD\ny 1 0 T08:00:00Z\ny 1 1 OLD\nend 4\n",
-        "T09:00:00Z\nx 1 2 OLD\ny 1 2 OLD\nend 2\n",
-        "T09:00:00Z\ny 1 0 OLD\n",
+        cut_short("a", "T07:00:00Z", ["x 1 0 OLD"]),
+        listed("b", "T09:00:00Z", [
+          "x 1 0 T08:00:00Z", "x 1 1 OLD", "y 1 0 T08:00:00Z", "y 1 1 OLD",
+        ]),
+        listed("c", "T09:00:00Z", ["x 1 2 OLD", "y 1 2 OLD"]),
+        cut_short("d", "T09:00:00Z", ["y 1 0 OLD"]),
       ],
     )
+    summary = printed_summary()
     expect rows("repairs") == ["0 1 1 x 1 - 0@a - - -"] and rows("abandoned").is_empty()
-    listed = "2 of 4\n  stopped early: a\n  stopped early: d"
-    expect summary == summary_of(queued: "1 of 2", unknown: 1, listed: listed)
+    answers = "2 of 4\n  stopped early: a\n  stopped early: d"
+    expect summary == summary_of(queued: "1 of 2", unknown: 1, listed: answers)
   })
 }
 
@@ -612,15 +594,16 @@ test "possibly moved copies come once each, after their fragment's other unknown
     with scenarios {
   scenarios.run(main, autostart: false, () => {
     // With no @TIME, WRITTEN is when each copy was placed. Node d is silent.
-    summary = run_four_nodes(
+    write_cluster(
       ["x 1 1 T08:00:00Z d d"],
       [
-        "T07:00:00Z\nx 1 1 OLD\nx 1 0 OLD\nx 1 0 OLD\nend 3\n",
-        "T07:00:00Z\nx 1 0 OLD\nend 1\n",
-        "T07:00:00Z\nend 0\n",
-        "T07:00:00Z\n",
+        listed("a", "T07:00:00Z", ["x 1 1 OLD", "x 1 0 OLD", "x 1 0 OLD"]),
+        listed("b", "T07:00:00Z", ["x 1 0 OLD"]),
+        listed("c", "T07:00:00Z", []),
+        cut_short("d", "T07:00:00Z", []),
       ],
     )
+    summary = printed_summary()
     expect rows("repairs") == ["-1 2 -1 x 1 - 0@d,0@a,0@b,1@d,1@a - - -"]
     expect summary.contains("copies unknown: 5\n")
   })
@@ -628,10 +611,17 @@ test "possibly moved copies come once each, after their fragment's other unknown
 
 test "a node that's named twice for a fragment is reported once, and counts once" with scenarios {
   scenarios.run(main, autostart: false, () => {
-    summary = run_four_nodes(
+    write_cluster(
       ["x 1 2 OLD a,a d,d", "y 1 1 OLD b,b@T08:00:00Z"],
-      ["T07:00:00Z\nx 1 0 OLD\nend 1\n", "T07:00:00Z\nend 0\n", "T07:00:00Z\nend 0\n", ""],
+      [
+        listed("a", "T07:00:00Z", ["x 1 0 OLD"]),
+        listed("b", "T07:00:00Z", []),
+        listed("c", "T07:00:00Z", []),
+        silent("d"),
+      ],
     )
+    write_fields("in/d.list", "listing d ")
+    summary = printed_summary()
     expect rows("repairs") == ["-1 0 -1 x 1 - 1@d - - -", "0 0 0 y 1 - - - 0@b -"]
     expect summary.contains("copies unknown: 1\ncopies too new for their listing: 1\n")
   })
@@ -656,15 +646,9 @@ test "an empty catalog doesn't get the cluster wiped" with scenarios {
   })
 }
 
-const listings_of_x = [
-  "T09:00:00Z\nx 1 0 OLD\nend 1\n",
-  "T09:00:00Z\nx 1 1 OLD\nend 1\n",
-  "T09:00:00Z\nx 1 2 OLD\nend 1\n",
-]
-
 test "every copy is only called uncataloged if the user allows it" with scenarios {
   scenarios.run(main, autostart: false, () => {
-    write_cluster([], listings_of_x)
+    write_cluster([], [holder("a x0"), holder("b x1"), holder("c x2")])
     expect refusal(each("", "--max-uncataloged 99")).contains("--max-uncataloged")
     expect run_command("{command} {any_share}") == CommandResult {
       stdout: summary_of(queued: "0 of 0", oldest: "09:00", listed: "3 of 3", abandoned: 3),
@@ -677,9 +661,9 @@ test "exactly the share passes, and other unused copies count only in the total"
     write_cluster(
       ["x 2 1 OLD a b"],
       [
-        "T09:00:00Z\ngone 1 0 OLD\nx 2 0 OLD\nend 2\n",
-        "T09:00:00Z\nupload 1 0 T09:00:00Z\nx 2 1 OLD\nend 2\n",
-        "T09:00:00Z\nx 1 0 OLDER\nend 1\n",
+        listed("a", "T09:00:00Z", ["gone 1 0 OLD", "x 2 0 OLD"]),
+        listed("b", "T09:00:00Z", ["upload 1 0 T09:00:00Z", "x 2 1 OLD"]),
+        listed("c", "T09:00:00Z", ["x 1 0 OLDER"]),
       ],
     )
     expect run_command(command) == CommandResult {
@@ -715,19 +699,19 @@ test "a listing is set aside if it began more than the window from the dump, eit
     write_cluster(
       ["x 1 4 OLD a b c d e"],
       [
-        "2027-01-06T21:00:00Z\nx 1 0 OLD\nend 1\n",
-        "2027-01-06T20:59:59Z\ngone 1 0 OLD\nx 1 1 OLD\nend 2\n",
-        "T21:00:00Z\nend 0\n",
-        "T21:00:01Z\nx 1 3 OLD\nnot a line\n",
-        "T09:00:00Z\nx 1 4 OLD\nend 1\n",
+        listed("a", "2027-01-06T21:00:00Z", ["x 1 0 OLD"]),
+        listed("b", "2027-01-06T20:59:59Z", ["gone 1 0 OLD", "x 1 1 OLD"]),
+        listed("c", "T21:00:00Z", []),
+        cut_short("d", "T21:00:01Z", ["x 1 3 OLD", "not a line"]),
+        listed("e", "T09:00:00Z", ["x 1 4 OLD"]),
       ],
     )
-    listed = "3 of 5\n  set aside: b\n  set aside: d"
+    answers = "3 of 5\n  set aside: b\n  set aside: d"
     summary = summary_of(
       queued: "1 of 1",
       unknown: 2,
       oldest: "21:00",
-      listed: listed,
+      listed: answers,
       unconfirmed: 1,
       lost: 1,
     )
@@ -770,7 +754,7 @@ test "an object that's written in 9999 doesn't leave the queue" with scenarios {
 test "a dump that every listing disagrees with is refused, unless the window is widened"
     with scenarios {
   scenarios.run(main, autostart: false, () => {
-    write_cluster(["x 1 2 OLD a b c"], listings_of_x)
+    write_cluster(["x 1 2 OLD a b c"], [holder("a x0"), holder("b x1"), holder("c x2")])
     edit_file("catalog", "catalog\t2027", "catalog\t2028")
     expect refusal()
       == "reconcile: no listing began within --window of the dump, "
@@ -781,20 +765,20 @@ test "a dump that every listing disagrees with is refused, unless the window is 
 
 test "a header alone bears the dump out, and a cluster with no header is refused" with scenarios {
   scenarios.run(main, autostart: false, () => {
-    write_cluster(["x 1 1 OLD a b"], ["OLD\n", "T09:00:00Z\n"])
+    write_cluster(["x 1 1 OLD a b"], [cut_short("a", "OLD", []), cut_short("b", "T09:00:00Z", [])])
     expect run_command(command).stdout.contains("0 of 2\n  set aside: a\n  silent: b\n")
 
-    write_cluster(["x 1 1 OLD a b"], ["OLD\n", "T09:00:00Z"])
+    write_fields("in/b.list", "listing b T09:00:00Z")
     expect refusal().contains("--window")
 
-    write_cluster(["x 1 1 OLD a b"], ["OLD", "T09:00:00Z"])
+    write_fields("in/a.list", "listing a OLD")
     expect refusal() == "reconcile: the --listings folder has no NODE.list with a whole header\n"
   })
 }
 
 test "an object that no node has isn't excused by a time in 9999" with scenarios {
   scenarios.run(main, autostart: false, () => {
-    write_cluster(["x 1 2 9999-01-01T00:00:00Z a b c"], ["T09:00:00Z\nend 0\n"; 3])
+    write_cluster(["x 1 2 9999-01-01T00:00:00Z a b c"], [holder("a"), holder("b"), holder("c")])
     expect refusal().contains("--window")
   })
 }
@@ -835,34 +819,15 @@ test "a node's latest time decides, and a copy that readers can't find is queued
         "z 1 2 OLD - b c",
       ],
       [
-        "T09:00:00Z\nz 1 0 OLD\nend 1\n",
-        "T09:00:00Z\nw 1 1 OLD\nx 1 1 OLD\ny 1 1 OLD\nz 1 1 OLD\nend 4\n",
-        "T09:00:00Z\nw 1 2 OLD\nx 1 2 OLD\ny 1 2 OLD\nz 1 2 OLD\nend 4\n",
+        listed("a", "T09:00:00Z", ["z 1 0 OLD"]),
+        listed("b", "T09:00:00Z", ["w 1 1 OLD", "x 1 1 OLD", "y 1 1 OLD", "z 1 1 OLD"]),
+        listed("c", "T09:00:00Z", ["w 1 2 OLD", "x 1 2 OLD", "y 1 2 OLD", "z 1 2 OLD"]),
       ],
     )
     summary = summary_of(queued: "2 of 4", oldest: "09:00", listed: "3 of 3", lost: 1, too_new: 2)
     expect run_command(command) == CommandResult { stdout: summary }
     expect rows("repairs") == ["0 0 0 y 1 0 - 0@a - -", "1 1 1 z 1 - - - - unrecorded"]
   })
-}
-
-// Writes a cluster in which a node's rack is its first letter. Each of `holdings` is a node and the
-// fragments of generation 1 that its finished listing has, as in "a1 x0 y2". The nodes file is
-// sorted by name.
-fn write_racks(entries: [Str], holdings: [Str], unlisted: [Str] = []) {
-  var names = unlisted.map(name => "{name}")
-  for holding in holdings {
-    words = holding.words().list()
-    lines = words[1..].map(word => "{word[..1]} 1 {word[1..]} OLD\n").join("")
-    write_fields(
-      "in/{words[0]}.list",
-      "listing {words[0]} T09:00:00Z\n{lines}end {words.size - 1}\n",
-    )
-    names.push(words[0])
-  }
-
-  write_fields("nodes", names.sorted().map(name => "{name} rack-{name[..1]}\n").join(""))
-  write_catalog(entries)
 }
 
 // Runs the command with --plan, and checks that it prints what it would without, and these totals.
@@ -893,10 +858,9 @@ fn planned_rows(
 
 test "a plan is in the queue's order, and has nothing for what's beyond repair" with scenarios {
   scenarios.run(main, autostart: false, () => {
-    write_racks(
+    write_cluster(
       ["x 1 2 OLD a1 b1 d1", "y 1 2 OLD a1 a2 b1", "z 1 2 OLD a1 b1 c1"],
-      ["a1 x0 y0 z0", "a2 y1", "b1 x1 y2", "c1"],
-      unlisted: ["d1"],
+      [holder("a1 x0 y0 z0"), holder("a2 y1"), holder("b1 x1 y2"), holder("c1"), silent("d1")],
     )
     expect planned_rows(rebuilds: 1, copies: 1, left_lost: 2, left_under: 1)
       == ["y 1 0 copy 0@a1 c1 1", "x 1 2 rebuild 0@a1,1@b1 c1 1"]
@@ -905,9 +869,16 @@ test "a plan is in the queue's order, and has nothing for what's beyond repair" 
 
 test "steps are spread over the nodes in the catalog's order" with scenarios {
   scenarios.run(main, autostart: false, () => {
-    write_racks(
+    write_cluster(
       ["x 1 2 OLD a2,a1 b1 c1 d1", "y 1 2 OLD a1 b1 c1 d1"],
-      ["a1 x0", "a2 x0", "b1 x1 y1", "c1", "c2", "d1 x3 y3"],
+      [
+        holder("a1 x0"),
+        holder("a2 x0"),
+        holder("b1 x1 y1"),
+        holder("c1"),
+        holder("c2"),
+        holder("d1 x3 y3"),
+      ],
     )
     expect planned_rows(rebuilds: 3) == [
       "y 1 0 rebuild 1@b1,3@d1 a1 1",
@@ -919,22 +890,35 @@ test "steps are spread over the nodes in the catalog's order" with scenarios {
 
 test "a node is no destination if its listing stops later on, or is set aside" with scenarios {
   scenarios.run(main, autostart: false, () => {
-    write_racks(
+    write_cluster(
       ["x 1 2 OLD a1 b1 c1 d1", "y 1 3 OLD a1 b1 c1 d1"],
-      ["a1 x0 y0", "b1 x1 y1", "c1 x2 y2", "d2", "g1"],
-      unlisted: ["d1", "e1", "f1"],
+      [
+        holder("a1 x0 y0"),
+        holder("b1 x1 y1"),
+        holder("c1 x2 y2"),
+        silent("d1"),
+        holder("d2"),
+        cut_short("e1", "T09:00:00Z", ["z 1 0 T09:00:00Z"]),
+        listed("f1", "2027-01-06T09:00:00Z", []),
+        holder("g1"),
+      ],
     )
-    write_fields("in/e1.list", "listing e1 T09:00:00Z\nz 1 0 T09:00:00Z\n")
-    write_fields("in/f1.list", "listing f1 2027-01-06T09:00:00Z\nend 0\n")
     expect planned_rows(rebuilds: 1) == ["y 1 3 rebuild 0@a1,1@b1,2@c1 g1 1"]
   })
 }
 
 test "copies are only kept up to the last that raised survives" with scenarios {
   scenarios.run(main, autostart: false, () => {
-    write_racks(
+    write_cluster(
       ["w 1 4 OLD a1 b1 c1 d1", "x 1 2 OLD a1 b1 c1", "y 1 3 OLD a1 a2 a3 b1"],
-      ["a1 w0 x0 y0", "a2 y1", "a3 y2", "b1 w1 x1 y3", "c1 w2 x2", "d1 w3"],
+      [
+        holder("a1 w0 x0 y0"),
+        holder("a2 y1"),
+        holder("a3 y2"),
+        holder("b1 w1 x1 y3"),
+        holder("c1 w2 x2"),
+        holder("d1 w3"),
+      ],
     )
     expect planned_rows(copies: 4, left_under: 2, target: 2) == [
       "y 1 0 copy 0@a1 c1 0",
@@ -947,9 +931,18 @@ test "copies are only kept up to the last that raised survives" with scenarios {
 
 test "the first copy is from the rack with the most confined fragments" with scenarios {
   scenarios.run(main, autostart: false, () => {
-    write_racks(
+    write_cluster(
       ["x 1 4 OLD c1 b1 b2 a1 a2 a3"],
-      ["a1 x3", "a2 x4", "a3 x5", "b1 x1", "b2 x2", "b3", "c1 x0", "c2"],
+      [
+        holder("a1 x3"),
+        holder("a2 x4"),
+        holder("a3 x5"),
+        holder("b1 x1"),
+        holder("b2 x2"),
+        holder("b3"),
+        holder("c1 x0"),
+        holder("c2"),
+      ],
     )
     expect planned_rows(copies: 1) == ["x 1 3 copy 3@a1 c2 1"]
   })
@@ -958,12 +951,15 @@ test "the first copy is from the rack with the most confined fragments" with sce
 // Object x has a copy that's too new and one that's possibly moved, y may be overwritten, and z is
 // on every node.
 fn write_unsettled_cluster() {
-  write_racks(
+  write_cluster(
     ["x 1 2 OLD b1@T09:00:00Z c1 d1", "y 1 1 OLD a1 -", "z 1 2 OLD a1 b1 c1 d1 -"],
-    ["a1 x0 y0 z0", "c1 x1 z2", "d1 z3"],
-    unlisted: ["b1"],
+    [
+      holder("a1 x0 y0 z0"),
+      listed("b1", "T09:00:00Z", ["y 2 0 T09:00:00Z", "z 1 1 OLD"]),
+      holder("c1 x1 z2"),
+      holder("d1 z3"),
+    ],
   )
-  write_fields("in/b1.list", "listing b1 T09:00:00Z\ny 2 0 T09:00:00Z\nz 1 1 OLD\nend 2\n")
 }
 
 test "a step reads a copy that's too new, and keeps away from a possibly moved one" with scenarios {
@@ -1002,7 +998,10 @@ test "an input that's named plan.tsv is neither overwritten nor removed" with sc
 
 test "a node's steps go to the most endangered objects, up to the limit" with scenarios {
   scenarios.run(main, autostart: false, () => {
-    write_racks(["x 1 1 OLD a1 b1 c1", "y 1 2 OLD a1 b1 c1"], ["a1 x0 y0", "b1 x1 y1", "c1"])
+    write_cluster(
+      ["x 1 1 OLD a1 b1 c1", "y 1 2 OLD a1 b1 c1"],
+      [holder("a1 x0 y0"), holder("b1 x1 y1"), holder("c1")],
+    )
     expect planned_rows(rebuilds: 1, left_lost: 1, limit: 1, put_off: 1)
       == ["y 1 2 rebuild 0@a1,1@b1 c1 1"]
     expect planned_rows(rebuilds: 2, limit: 2)
@@ -1012,9 +1011,9 @@ test "a node's steps go to the most endangered objects, up to the limit" with sc
 
 test "a step that's put off isn't sent to another node" with scenarios {
   scenarios.run(main, autostart: false, () => {
-    write_racks(
+    write_cluster(
       ["x 1 2 OLD a1 b1 c1", "y 1 1 OLD a1 b1 c1", "z 1 2 OLD a1 b1 c1"],
-      ["a1 x0 y0 z0", "b1 x1 y1 z1", "c1", "c2"],
+      [holder("a1 x0 y0 z0"), holder("b1 x1 y1 z1"), holder("c1"), holder("c2")],
     )
     expect planned_rows(rebuilds: 2, left_lost: 1, left_under: 1, limit: 1, put_off: 1)
       == ["x 1 2 rebuild 0@a1,1@b1 c1 1", "y 1 2 rebuild 0@a1 c2 2"]
@@ -1023,9 +1022,9 @@ test "a step that's put off isn't sent to another node" with scenarios {
 
 test "rebuilds and copies count alike toward the limit" with scenarios {
   scenarios.run(main, autostart: false, () => {
-    write_racks(
+    write_cluster(
       ["x 1 2 OLD a1 a2 b1", "y 1 2 OLD a1 a2 b1", "z 1 2 OLD a1 b1 c1"],
-      ["a1 x0 y0 z0", "a2 x1 y1", "b1 x2 y2 z1", "c1"],
+      [holder("a1 x0 y0 z0"), holder("a2 x1 y1"), holder("b1 x2 y2 z1"), holder("c1")],
     )
     expect planned_rows(rebuilds: 1, copies: 1, left_under: 1, limit: 2, put_off: 1)
       == ["z 1 2 rebuild 0@a1,1@b1 c1 1", "x 1 0 copy 0@a1 c1 1"]
@@ -1034,7 +1033,10 @@ test "rebuilds and copies count alike toward the limit" with scenarios {
 
 test "each of an object's steps that's put off is counted" with scenarios {
   scenarios.run(main, autostart: false, () => {
-    write_racks(["x 1 2 OLD a1 a2", "y 1 2 OLD a1 a2"], ["a1 x0 y0", "a2 x1 y1", "b1", "c1"])
+    write_cluster(
+      ["x 1 2 OLD a1 a2", "y 1 2 OLD a1 a2"],
+      [holder("a1 x0 y0"), holder("a2 x1 y1"), holder("b1"), holder("c1")],
+    )
     expect planned_rows(copies: 2, left_under: 1, limit: 1, put_off: 2)
       == ["x 1 0 copy 0@a1 b1 0", "x 1 1 copy 1@a2 c1 1"]
   })
@@ -1042,9 +1044,9 @@ test "each of an object's steps that's put off is counted" with scenarios {
 
 // Objects x and y have both lost fragment 3, and y has lost 2 as well.
 fn write_two_losses() {
-  write_racks(
+  write_cluster(
     ["x 1 3 OLD a1 b1 c1 d1", "y 1 2 OLD a1 b1 c1 d1"],
-    ["a1 x0 y0", "b1 x1 y1", "c1 x2", "d1"],
+    [holder("a1 x0 y0"), holder("b1 x1 y1"), holder("c1 x2"), holder("d1")],
   )
 }
 
@@ -1058,9 +1060,9 @@ test "a step stays even if it doesn't finish its object's repair" with scenarios
 
 test "a step that stays after one that's put off only promises what it gives" with scenarios {
   scenarios.run(main, autostart: false, () => {
-    write_racks(
+    write_cluster(
       ["x 1 1 OLD a1 b1 c1 d1", "y 1 3 OLD a1 b1 c1 d1"],
-      ["a1 x0 y0", "b1 x1 y1", "c1", "d1 y3"],
+      [holder("a1 x0 y0"), holder("b1 x1 y1"), holder("c1"), holder("d1 y3")],
     )
     first = "y 1 2 rebuild 0@a1,1@b1,3@d1 c1 1"
     expect planned_rows(rebuilds: 3, left_under: 1, target: 3)
@@ -1072,7 +1074,7 @@ test "a step that stays after one that's put off only promises what it gives" wi
 
 test "the steps put off are reported even if nothing is queued" with scenarios {
   scenarios.run(main, autostart: false, () => {
-    write_racks(["x 1 1 OLD a1 b1"], ["a1 x0", "b1 x1"])
+    write_cluster(["x 1 1 OLD a1 b1"], [holder("a1 x0"), holder("b1 x1")])
     expect planned_rows(limit: each(1, Int.max_value())).is_empty()
   })
 }
@@ -1096,8 +1098,8 @@ test "a copy that readers can't find doesn't get the last good generation remove
     write_cluster(
       ["x 2 2 OLD a -"],
       [
-        "T08:00:00Z\nx 1 0 OLDER\nx 2 0 OLD\nend 2\n",
-        "T08:00:00Z\nx 1 1 OLDER\nx 2 1 OLD\nend 2\n",
+        listed("a", "T08:00:00Z", ["x 1 0 OLDER", "x 2 0 OLD"]),
+        listed("b", "T08:00:00Z", ["x 1 1 OLDER", "x 2 1 OLD"]),
       ],
     )
     summary = summary_of(queued: "1 of 1", oldest: "08:00", listed: "2 of 2", held_back: 2)
@@ -1111,9 +1113,9 @@ test "a copy on a node that's named for another fragment gets nothing removed" w
     write_cluster(
       ["x 2 2 OLD a b c", "y 2 2 OLD a b c"],
       [
-        "T08:00:00Z\nx 1 0 OLDER\nx 2 0 OLD\ny 1 0 OLDER\ny 2 0 OLD\nend 4\n",
-        "T08:00:00Z\nx 3 1 OLD\ny 2 1 OLD\nend 2\n",
-        "T08:00:00Z\nx 2 1 OLD\ny 2 1 OLD\nend 2\n",
+        listed("a", "T08:00:00Z", ["x 1 0 OLDER", "x 2 0 OLD", "y 1 0 OLDER", "y 2 0 OLD"]),
+        listed("b", "T08:00:00Z", ["x 3 1 OLD", "y 2 1 OLD"]),
+        listed("c", "T08:00:00Z", ["x 2 1 OLD", "y 2 1 OLD"]),
       ],
     )
     summary = summary_of(
@@ -1137,7 +1139,7 @@ test "racks that look alike don't hide an object that's all in one" with scenari
     ("\u{e9}", concat(["e", "\u{301}"])),
   )
   scenarios.run(main, autostart: false, () => {
-    write_racks(["x 1 1 OLD a1 a2"], ["a1 x0", "a2 x1"])
+    write_cluster(["x 1 1 OLD a1 a2"], [holder("a1 x0"), holder("a2 x1")])
     write_file("nodes", "a1\tHall 2/row #3~\na2\tHall 2/row #3~\n")
     expect run_command(command).exit_code == 0 and rows("repairs") == ["0 0 1 x 1 - - - - -"]
 
@@ -1170,8 +1172,10 @@ test "a repeated line is one copy, reported where it first came with its latest 
     write_cluster(
       ["x 2 1 OLD a b"],
       [
-        "T08:00:00Z\nx 1 0 OLDER\nx 1 1 OLDER\nx 1 0 OLD\nx 2 0 OLD\nend 4\n",
-        "T08:00:00Z\nx 1 0 OLDER\nx 2 1 OLD\ny 1 0 T07:59:30Z\ny 1 0 T07:59:30Z\nend 4\n",
+        listed("a", "T08:00:00Z", ["x 1 0 OLDER", "x 1 1 OLDER", "x 1 0 OLD", "x 2 0 OLD"]),
+        listed("b", "T08:00:00Z", [
+          "x 1 0 OLDER", "x 2 1 OLD", "y 1 0 T07:59:30Z", "y 1 0 T07:59:30Z",
+        ]),
       ],
     )
     summary =
@@ -1190,8 +1194,8 @@ test "a repeated line counts once on both sides of the uncataloged share" with s
     write_cluster(
       ["x 1 1 OLD a b", "y 1 1 OLD a b"],
       [
-        "T08:00:00Z\nx 1 0 OLD\ny 1 0 OLD\nz 1 0 OLD\nz 1 0 OLD\nend 4\n",
-        "T08:00:00Z\nx 1 1 OLD\ny 1 1 OLD\nend 2\n",
+        listed("a", "T08:00:00Z", ["x 1 0 OLD", "y 1 0 OLD", "z 1 0 OLD", "z 1 0 OLD"]),
+        listed("b", "T08:00:00Z", ["x 1 1 OLD", "y 1 1 OLD"]),
       ],
     )
     summary = summary_of(queued: "0 of 2", oldest: "08:00", listed: "2 of 2", abandoned: 1)

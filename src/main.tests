@@ -242,18 +242,29 @@ fn report_in(folder: Str) -> ReportFiles {
   )
 }
 
-// Leaves the example's report in out/, and changes the input. Returns that report and the next.
-fn old_and_new_reports(options: Str) -> (ReportFiles, ReportFiles) {
-  expect run_command(command).exit_code == 0
-  lose_budget()
-  expect run_command("{command.replace("--out out", "--out new")} {options}").exit_code == 0
-  (report_in("out"), report_in("new"))
+// Leaves an old report in out/, and then changes the input. Returns that report, and the one that
+// `new_options` would replace it with. Each file tells which of the two it belongs to.
+fn old_and_new_reports(
+  old_options: Str,
+  new_options: Str,
+  change_input: fn() = keep_input,
+) -> (ReportFiles, ReportFiles) {
+  expect run_command("{command} {old_options}").exit_code == 0
+  change_input()
+  expect run_command("{command.replace("--out out", "--out new")} {new_options}").exit_code == 0
+
+  (before, after) = (report_in("out"), report_in("new"))
+  expect before.0 != after.0 and before.1 != after.1
+  expect (before.2 != after.2) == old_options.contains("--plan")
+  (before, after)
 }
+
+fn keep_input() {}
 
 test "however little room there is, a run replaces both files or neither" with scenarios {
   options = each(any_share, "{any_share} --grace 200h")  // Either file may be the longer one.
   with_example(() => {
-    (before, after) = old_and_new_reports(options)
+    (before, after) = old_and_new_reports("", options, lose_budget)
     needed = (after.0 else "").size + (after.1 else "").size
     for room in 0..needed by 64 {
       main_host().edit_disk(disk => { disk.free_bytes = room })
@@ -269,25 +280,19 @@ test "however little room there is, a run replaces both files or neither" with s
 
 test "whatever fails, a new queue never has an old abandoned list beside it" with scenarios {
   with_example(() => {
-    (before, after) = old_and_new_reports(any_share)
+    (before, after) = old_and_new_reports("", any_share, lose_budget)
     simulate(() => { _ = run_command("{command} {any_share}") })
     expect [before, (before.0, after.1, none), after].has(report_in("out"))
   })
 }
 
-// Leaves three files in out/ that all differ from what these options give. Returns both sets.
-fn old_and_new_plans(options: Str) -> (ReportFiles, ReportFiles) {
-  expect run_command("{command} --plan --target 0 --grace 200h").exit_code == 0
-  expect run_command("{command.replace("--out out", "--out new")} {options}").exit_code == 0
-  (before, after) = (report_in("out"), report_in("new"))
-  expect before.0 != after.0 and before.1 != after.1 and before.2 != after.2
-  (before, after)
-}
+// These options change all three of the example's files.
+const other_plan = "--plan --target 0 --grace 200h"
 
 test "a run that has too little room neither replaces the plan nor removes it" with scenarios {
   options = each("", "--plan", "--plan --max-per-node 1")
   with_example(() => {
-    (before, after) = old_and_new_plans(options)
+    (before, after) = old_and_new_reports(other_plan, options)
     for room in 0..1000 by 16 {
       main_host().edit_disk(disk => { disk.free_bytes = room })
       exit_code = run_command("{command} {options}").exit_code
@@ -302,7 +307,7 @@ test "a run that has too little room neither replaces the plan nor removes it" w
 test "whatever fails, a new queue never has an old plan beside it" with scenarios {
   options = each("", "--plan", "--plan --max-per-node 1")
   with_example(() => {
-    (before, after) = old_and_new_plans(options)
+    (before, after) = old_and_new_reports(other_plan, options)
     var exit_code = -1
     simulate(() => { exit_code = run_command("{command} {options}").exit_code })
     unfinished = [before, (before.0, after.1, before.2), (before.0, after.1, after.2)]

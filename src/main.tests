@@ -3,48 +3,14 @@ import server/scenarios {
   CommandResult, check_all_or_nothing, check_concurrent, main_host, read_file, run_command,
   write_file,
 }
-import ./clusters { cut_short, holder, listed, silent, write_cluster, write_fields }
-import ./history { History, history_options, random_history }
-import ./model { World, random_world, roomy_world }
-import ./uploads { random_uploads, uploads_options }
-
-const catalog: [u8] = embed "../example/catalog.tsv"
-const nodes: [u8] = embed "../example/nodes.tsv"
-const a1: [u8] = embed "../example/listings/a1.list"
-const a2: [u8] = embed "../example/listings/a2.list"
-const b1: [u8] = embed "../example/listings/b1.list"
-const c1: [u8] = embed "../example/listings/c1.list"
-
-const command = "--catalog catalog --nodes nodes --listings in --out out"
-const any_share = "--max-uncataloged 100"
-
-fn with_example(scene: fn()) {
-  scenarios.run(
-    main,
-    autostart: false,
-    files: [
-      ("catalog", catalog),
-      ("nodes", nodes),
-      ("in/a1.list", a1),
-      ("in/a2.list", a2),
-      ("in/b1.list", b1),
-      ("in/c1.list", c1),
-    ],
-    scene,
-  )
+import ./tests/support/clusters { cut_short, holder, listed, silent, write_cluster, write_fields }
+import ./tests/support/history { History, history_options, random_history }
+import ./tests/support/machine {
+  ReportFiles, a1, any_share, b1, catalog, command, edit_file, nodes, plan_options, printed_summary,
+  refusal, report_in, rows, summary_of, with_empty_disk, with_example,
 }
-
-// Returns an output file's lines after the header, with spaces for tabs.
-fn rows(name: Str) -> List<Text> {
-  text = read_file("out/{name}.tsv") else panic("{name}.tsv wasn't written")
-  text.lines()[1..].map(line => line.replace("\t", " "))
-}
-
-fn edit_file(path: Str, from: Str, to: Str) {
-  text = read_file(path) else panic("{path} isn't in the example")
-  expect text.contains(from)
-  write_file(path, text.replace(from, to))
-}
+import ./tests/support/model { World, random_world, roomy_world }
+import ./tests/support/uploads { random_uploads, uploads_options }
 
 test "the example" with scenarios {
   with_example(() => {
@@ -185,13 +151,9 @@ fn expect_as_modeled(given: World) {
   }
 }
 
-fn plan_options(limit: Int?) -> Text {
-  if limit is some(most) { "--plan --max-per-node {most}" } else { "--plan" }
-}
-
 test "the files and the summary match the model's" (seed: u64) with scenarios {
   world = random_world(seed)
-  scenarios.run(main, autostart: false, () => {
+  with_empty_disk(() => {
     expect_as_modeled(World { ..world, max_uncataloged: 100, window: 60 })  // All is believed.
     expect_as_modeled(World { ..world, max_uncataloged: 100 })
     expect_as_modeled(world)
@@ -199,7 +161,7 @@ test "the files and the summary match the model's" (seed: u64) with scenarios {
 }
 
 test "the plan matches the model's where there's room for many steps" (seed: u64) with scenarios {
-  scenarios.run(main, autostart: false, () => expect_as_modeled(roomy_world(seed)))
+  with_empty_disk(() => expect_as_modeled(roomy_world(seed)))
 }
 
 // The two files are replaced one after the other, so this checks each alone.
@@ -230,16 +192,6 @@ test "a disk with room for only the queue leaves the last report as it was" with
     expect run_command("{command} {any_share}").exit_code == 3
     expect (rows("repairs"), rows("abandoned")) == before
   })
-}
-
-type ReportFiles = (Text?, Text?, Text?)
-
-fn report_in(folder: Str) -> ReportFiles {
-  (
-    read_file("{folder}/repairs.tsv"),
-    read_file("{folder}/abandoned.tsv"),
-    read_file("{folder}/plan.tsv"),
-  )
 }
 
 // Leaves an old report in out/, and then changes the input. Returns that report, and the one that
@@ -350,42 +302,8 @@ test "a damaged input never panics, and a cut one never adds to what's lost or a
   })
 }
 
-// Expects the run to succeed, and returns its summary.
-fn printed_summary() -> Text {
-  result = run_command(command)
-  expect result.exit_code == 0
-  result.stdout
-}
-
-fn summary_of(
-  queued: Str,
-  unknown: Int = 0,
-  oldest: Str = "07:00",
-  listed: Str = "4 of 4",
-  unconfirmed: Int = 0,
-  lost: Int = 0,
-  too_new: Int = 0,
-  abandoned: Int = 0,
-  held_back: Int = 0,
-) -> Text {
-  """
-    dump began: 2027-01-07T09:00:00.000Z
-    oldest listing began: 2027-01-07T{oldest}:00.000Z
-    nodes fully listed: {listed}
-    objects queued: {queued}
-      beyond repair: 0
-      rebuildable only if unknown copies exist: {unconfirmed}
-    fragments lost: {lost}
-    copies unknown: {unknown}
-    copies too new for their listing: {too_new}
-    copies abandoned: {abandoned}
-    copies unused, but not safe to remove: {held_back}
-
-    """
-}
-
 test "a moved fragment isn't counted in the rack that it left" with scenarios {
-  scenarios.run(main, autostart: false, () => {
+  with_empty_disk(() => {
     write_cluster(
       ["x 1 2 OLD b@T08:00:00Z b c"],
       [
@@ -402,7 +320,7 @@ test "a moved fragment isn't counted in the rack that it left" with scenarios {
 }
 
 test "a move to an empty rack queues nothing" with scenarios {
-  scenarios.run(main, autostart: false, () => {
+  with_empty_disk(() => {
     write_cluster(
       ["x 1 2 OLD d@T08:00:00Z b c"],
       [
@@ -419,7 +337,7 @@ test "a move to an empty rack queues nothing" with scenarios {
 }
 
 test "a copy counts if its listing began more than the skew after the move" with scenarios {
-  scenarios.run(main, autostart: false, () => {
+  with_empty_disk(() => {
     write_cluster(
       ["x 1 2 OLD b@T08:00:00Z b c", "y 1 2 OLD b@T07:59:59Z b c"],
       [
@@ -438,7 +356,7 @@ test "a copy counts if its listing began more than the skew after the move" with
 }
 
 test "a possibly moved copy isn't lost, and gets nothing removed" with scenarios {
-  scenarios.run(main, autostart: false, () => {
+  with_empty_disk(() => {
     write_cluster(
       ["x 2 2 OLD d@T08:00:00Z b c"],
       [
@@ -457,7 +375,7 @@ test "a possibly moved copy isn't lost, and gets nothing removed" with scenarios
 }
 
 test "a copy counts if the catalog still names it, or only another fragment moved" with scenarios {
-  scenarios.run(main, autostart: false, () => {
+  with_empty_disk(() => {
     write_cluster(
       ["x 1 2 OLD a,b@T08:00:00Z b c", "y 1 2 OLD b b d@T08:00:00Z"],
       [
@@ -474,7 +392,7 @@ test "a copy counts if the catalog still names it, or only another fragment move
 }
 
 test "a move is judged by when the listing began, even if it stopped early" with scenarios {
-  scenarios.run(main, autostart: false, () => {
+  with_empty_disk(() => {
     write_cluster(
       ["x 1 2 OLD b@T08:00:00Z b c", "y 1 2 OLD b@T08:00:00Z b c"],
       [
@@ -506,7 +424,7 @@ fn row_of(file: Str, object: Str) -> List<Text>? {
 
 test "while fragments move, no object looks safer than it really is" (seed: u64) with scenarios {
   history = random_history(seed, has_faults: true)
-  scenarios.run(main, autostart: false, () => {
+  with_empty_disk(() => {
     run_history(history, target: 9)  // This queues every object.
     for object in history.objects {
       row = row_of("repairs", object.name) else panic("{object.name} isn't queued")
@@ -520,7 +438,7 @@ test "while fragments move, each step can really be done, and does what it says"
     with scenarios {
   history = random_history(seed, has_faults: true)
   options = each("--plan", "--plan --max-per-node 1", "--plan --max-per-node 3")
-  scenarios.run(main, autostart: false, () => {
+  with_empty_disk(() => {
     run_history(history, target: 3, options: options)
     for object in history.objects {
       var repaired = copy object
@@ -556,7 +474,7 @@ fn number_in(field: Str) -> Int {
 test "while fragments move, all is kept of an object that can't be rebuilt" (seed: u64)
     with scenarios {
   history = random_history(seed, has_faults: true)
-  scenarios.run(main, autostart: false, () => {
+  with_empty_disk(() => {
     run_history(history, target: 1)
     for object in history.objects {
       if history.survives(object) < 0 { expect row_of("abandoned", object.name) is none }
@@ -568,7 +486,7 @@ test "moves alone queue just the objects that are really under the target" (seed
     with scenarios {
   history = random_history(seed, has_faults: false)
   target = each(0, 1, 2)
-  scenarios.run(main, autostart: false, () => {
+  with_empty_disk(() => {
     run_history(history, target)
     for object in history.objects {
       survives = history.survives(object)
@@ -582,7 +500,7 @@ test "while writes go on, nothing that will be needed is abandoned, and nothing 
   seed: u64,
 ) with scenarios {
   uploads = random_uploads(seed)
-  scenarios.run(main, autostart: false, () => {
+  with_empty_disk(() => {
     uploads.write()
     result = run_command("{command} {uploads_options} {any_share}")
     expect result.exit_code == 0 and result.stdout.contains("fragments lost: 0\n")
@@ -597,7 +515,7 @@ test "while writes go on, nothing that will be needed is abandoned, and nothing 
 
 test "possibly moved copies come once each, after their fragment's other unknown copies"
     with scenarios {
-  scenarios.run(main, autostart: false, () => {
+  with_empty_disk(() => {
     // With no @TIME, WRITTEN is when each copy was placed. Node d is silent.
     write_cluster(
       ["x 1 1 T08:00:00Z d d"],
@@ -615,7 +533,7 @@ test "possibly moved copies come once each, after their fragment's other unknown
 }
 
 test "a node that's named twice for a fragment is reported once, and counts once" with scenarios {
-  scenarios.run(main, autostart: false, () => {
+  with_empty_disk(() => {
     write_cluster(
       ["x 1 2 OLD a,a d,d", "y 1 1 OLD b,b@T08:00:00Z"],
       [
@@ -632,15 +550,6 @@ test "a node that's named twice for a fragment is reported once, and counts once
   })
 }
 
-// Expects the run to be refused as bad input, with no summary and no new report. Returns why.
-fn refusal(options: Str = "") -> Text {
-  before = report_in("out")
-  result = run_command("{command} {options}")
-  expect (result.exit_code, result.stdout) == (1, "")
-  expect report_in("out") == before
-  result.stderr
-}
-
 test "an empty catalog doesn't get the cluster wiped" with scenarios {
   with_example(() => {
     expect run_command(command).exit_code == 0
@@ -652,7 +561,7 @@ test "an empty catalog doesn't get the cluster wiped" with scenarios {
 }
 
 test "every copy is only called uncataloged if the user allows it" with scenarios {
-  scenarios.run(main, autostart: false, () => {
+  with_empty_disk(() => {
     write_cluster([], [holder("a x0"), holder("b x1"), holder("c x2")])
     expect refusal(each("", "--max-uncataloged 99")).contains("--max-uncataloged")
     expect run_command("{command} {any_share}") == CommandResult {
@@ -662,7 +571,7 @@ test "every copy is only called uncataloged if the user allows it" with scenario
 }
 
 test "exactly the share passes, and other unused copies count only in the total" with scenarios {
-  scenarios.run(main, autostart: false, () => {
+  with_empty_disk(() => {
     write_cluster(
       ["x 2 1 OLD a b"],
       [
@@ -700,7 +609,7 @@ test "a listing that's left from last month doesn't hide its node's losses" with
 
 test "a listing is set aside if it began more than the window from the dump, either way"
     with scenarios {
-  scenarios.run(main, autostart: false, () => {
+  with_empty_disk(() => {
     write_cluster(
       ["x 1 4 OLD a b c d e"],
       [
@@ -758,7 +667,7 @@ test "an object that's written in 9999 doesn't leave the queue" with scenarios {
 
 test "a dump that every listing disagrees with is refused, unless the window is widened"
     with scenarios {
-  scenarios.run(main, autostart: false, () => {
+  with_empty_disk(() => {
     write_cluster(["x 1 2 OLD a b c"], [holder("a x0"), holder("b x1"), holder("c x2")])
     edit_file("catalog", "catalog\t2027", "catalog\t2028")
     expect refusal()
@@ -769,7 +678,7 @@ test "a dump that every listing disagrees with is refused, unless the window is 
 }
 
 test "a header alone bears the dump out, and a cluster with no header is refused" with scenarios {
-  scenarios.run(main, autostart: false, () => {
+  with_empty_disk(() => {
     write_cluster(["x 1 1 OLD a b"], [cut_short("a", "OLD", []), cut_short("b", "T09:00:00Z", [])])
     expect run_command(command).stdout.contains("0 of 2\n  set aside: a\n  silent: b\n")
 
@@ -782,7 +691,7 @@ test "a header alone bears the dump out, and a cluster with no header is refused
 }
 
 test "an object that no node has isn't excused by a time in 9999" with scenarios {
-  scenarios.run(main, autostart: false, () => {
+  with_empty_disk(() => {
     write_cluster(["x 1 2 9999-01-01T00:00:00Z a b c"], [holder("a"), holder("b"), holder("c")])
     expect refusal().contains("--window")
   })
@@ -815,7 +724,7 @@ test "a nodes file is refused wherever it's cut, and accepted whole" with scenar
 }
 
 test "a node's latest time decides, and a copy that readers can't find is queued" with scenarios {
-  scenarios.run(main, autostart: false, () => {
+  with_empty_disk(() => {
     write_cluster(
       [
         "w 1 2 OLD a@T09:00:00Z,a,a@T09:00:00Z b c",
@@ -862,7 +771,7 @@ fn planned_rows(
 }
 
 test "a plan is in the queue's order, and has nothing for what's beyond repair" with scenarios {
-  scenarios.run(main, autostart: false, () => {
+  with_empty_disk(() => {
     write_cluster(
       ["x 1 2 OLD a1 b1 d1", "y 1 2 OLD a1 a2 b1", "z 1 2 OLD a1 b1 c1"],
       [holder("a1 x0 y0 z0"), holder("a2 y1"), holder("b1 x1 y2"), holder("c1"), silent("d1")],
@@ -873,7 +782,7 @@ test "a plan is in the queue's order, and has nothing for what's beyond repair" 
 }
 
 test "steps are spread over the nodes in the catalog's order" with scenarios {
-  scenarios.run(main, autostart: false, () => {
+  with_empty_disk(() => {
     write_cluster(
       ["x 1 2 OLD a2,a1 b1 c1 d1", "y 1 2 OLD a1 b1 c1 d1"],
       [
@@ -894,7 +803,7 @@ test "steps are spread over the nodes in the catalog's order" with scenarios {
 }
 
 test "a node is no destination if its listing stops later on, or is set aside" with scenarios {
-  scenarios.run(main, autostart: false, () => {
+  with_empty_disk(() => {
     write_cluster(
       ["x 1 2 OLD a1 b1 c1 d1", "y 1 3 OLD a1 b1 c1 d1"],
       [
@@ -913,7 +822,7 @@ test "a node is no destination if its listing stops later on, or is set aside" w
 }
 
 test "copies are only kept up to the last that raised survives" with scenarios {
-  scenarios.run(main, autostart: false, () => {
+  with_empty_disk(() => {
     write_cluster(
       ["w 1 4 OLD a1 b1 c1 d1", "x 1 2 OLD a1 b1 c1", "y 1 3 OLD a1 a2 a3 b1"],
       [
@@ -935,7 +844,7 @@ test "copies are only kept up to the last that raised survives" with scenarios {
 }
 
 test "the first copy is from the rack with the most confined fragments" with scenarios {
-  scenarios.run(main, autostart: false, () => {
+  with_empty_disk(() => {
     write_cluster(
       ["x 1 4 OLD c1 b1 b2 a1 a2 a3"],
       [
@@ -968,7 +877,7 @@ fn write_unsettled_cluster() {
 }
 
 test "a step reads a copy that's too new, and keeps away from a possibly moved one" with scenarios {
-  scenarios.run(main, autostart: false, () => {
+  with_empty_disk(() => {
     write_unsettled_cluster()
     expect planned_rows(rebuilds: 1, left_lost: 2, left_under: 1)
       == ["x 1 2 rebuild 0@b1,1@c1 d1 1"]
@@ -977,7 +886,7 @@ test "a step reads a copy that's too new, and keeps away from a possibly moved o
 
 test "a refused run leaves the plan, and a successful one without --plan removes it"
     with scenarios {
-  scenarios.run(main, autostart: false, () => {
+  with_empty_disk(() => {
     write_unsettled_cluster()
     expect run_command("{command} --plan").exit_code == 0
     (repairs, abandoned, some(_)) = report_in("out") else panic("there's no plan")
@@ -1002,7 +911,7 @@ test "an input that's named plan.tsv is neither overwritten nor removed" with sc
 }
 
 test "a node's steps go to the most endangered objects, up to the limit" with scenarios {
-  scenarios.run(main, autostart: false, () => {
+  with_empty_disk(() => {
     write_cluster(
       ["x 1 1 OLD a1 b1 c1", "y 1 2 OLD a1 b1 c1"],
       [holder("a1 x0 y0"), holder("b1 x1 y1"), holder("c1")],
@@ -1015,7 +924,7 @@ test "a node's steps go to the most endangered objects, up to the limit" with sc
 }
 
 test "a step that's put off isn't sent to another node" with scenarios {
-  scenarios.run(main, autostart: false, () => {
+  with_empty_disk(() => {
     write_cluster(
       ["x 1 2 OLD a1 b1 c1", "y 1 1 OLD a1 b1 c1", "z 1 2 OLD a1 b1 c1"],
       [holder("a1 x0 y0 z0"), holder("b1 x1 y1 z1"), holder("c1"), holder("c2")],
@@ -1026,7 +935,7 @@ test "a step that's put off isn't sent to another node" with scenarios {
 }
 
 test "rebuilds and copies count alike toward the limit" with scenarios {
-  scenarios.run(main, autostart: false, () => {
+  with_empty_disk(() => {
     write_cluster(
       ["x 1 2 OLD a1 a2 b1", "y 1 2 OLD a1 a2 b1", "z 1 2 OLD a1 b1 c1"],
       [holder("a1 x0 y0 z0"), holder("a2 x1 y1"), holder("b1 x2 y2 z1"), holder("c1")],
@@ -1037,7 +946,7 @@ test "rebuilds and copies count alike toward the limit" with scenarios {
 }
 
 test "each of an object's steps that's put off is counted" with scenarios {
-  scenarios.run(main, autostart: false, () => {
+  with_empty_disk(() => {
     write_cluster(
       ["x 1 2 OLD a1 a2", "y 1 2 OLD a1 a2"],
       [holder("a1 x0 y0"), holder("a2 x1 y1"), holder("b1"), holder("c1")],
@@ -1056,7 +965,7 @@ fn write_two_losses() {
 }
 
 test "a step stays even if it doesn't finish its object's repair" with scenarios {
-  scenarios.run(main, autostart: false, () => {
+  with_empty_disk(() => {
     write_two_losses()
     expect planned_rows(rebuilds: 2, left_lost: 1, left_under: 2, target: 2, limit: 1, put_off: 1)
       == ["x 1 3 rebuild 0@a1,1@b1,2@c1 d1 1", "y 1 2 rebuild 0@a1,1@b1 c1 1"]
@@ -1064,7 +973,7 @@ test "a step stays even if it doesn't finish its object's repair" with scenarios
 }
 
 test "a step that stays after one that's put off only promises what it gives" with scenarios {
-  scenarios.run(main, autostart: false, () => {
+  with_empty_disk(() => {
     write_cluster(
       ["x 1 1 OLD a1 b1 c1 d1", "y 1 3 OLD a1 b1 c1 d1"],
       [holder("a1 x0 y0"), holder("b1 x1 y1"), holder("c1"), holder("d1 y3")],
@@ -1078,14 +987,14 @@ test "a step that stays after one that's put off only promises what it gives" wi
 }
 
 test "the steps put off are reported even if nothing is queued" with scenarios {
-  scenarios.run(main, autostart: false, () => {
+  with_empty_disk(() => {
     write_cluster(["x 1 1 OLD a1 b1"], [holder("a1 x0"), holder("b1 x1")])
     expect planned_rows(limit: each(1, Int.max_value())).is_empty()
   })
 }
 
 test "a bad limit, or one with no plan, is named, and leaves the last report" with scenarios {
-  scenarios.run(main, autostart: false, () => {
+  with_empty_disk(() => {
     write_two_losses()
     expect run_command("{command} --target 2 --plan --max-per-node 1").exit_code == 0
     before = report_in("out")
@@ -1099,7 +1008,7 @@ test "a bad limit, or one with no plan, is named, and leaves the last report" wi
 }
 
 test "a copy that readers can't find doesn't get the last good generation removed" with scenarios {
-  scenarios.run(main, autostart: false, () => {
+  with_empty_disk(() => {
     write_cluster(
       ["x 2 2 OLD a -"],
       [
@@ -1114,7 +1023,7 @@ test "a copy that readers can't find doesn't get the last good generation remove
 }
 
 test "a copy on a node that's named for another fragment gets nothing removed" with scenarios {
-  scenarios.run(main, autostart: false, () => {
+  with_empty_disk(() => {
     write_cluster(
       ["x 2 2 OLD a b c", "y 2 2 OLD a b c"],
       [
@@ -1143,7 +1052,7 @@ test "racks that look alike don't hide an object that's all in one" with scenari
     ("A", concat(["A", "\u{2800}"])),
     ("\u{e9}", concat(["e", "\u{301}"])),
   )
-  scenarios.run(main, autostart: false, () => {
+  with_empty_disk(() => {
     write_cluster(["x 1 1 OLD a1 a2"], [holder("a1 x0"), holder("a2 x1")])
     write_file("nodes", "a1\tHall 2/row #3~\na2\tHall 2/row #3~\n")
     expect run_command(command).exit_code == 0 and rows("repairs") == ["0 0 1 x 1 - - - - -"]
@@ -1173,7 +1082,7 @@ test "a run with no listings leaves the last report" with scenarios {
 
 test "a repeated line is one copy, reported where it first came with its latest time"
     with scenarios {
-  scenarios.run(main, autostart: false, () => {
+  with_empty_disk(() => {
     write_cluster(
       ["x 2 1 OLD a b"],
       [
@@ -1195,7 +1104,7 @@ test "a repeated line is one copy, reported where it first came with its latest 
 }
 
 test "a repeated line counts once on both sides of the uncataloged share" with scenarios {
-  scenarios.run(main, autostart: false, () => {
+  with_empty_disk(() => {
     write_cluster(
       ["x 1 1 OLD a b", "y 1 1 OLD a b"],
       [

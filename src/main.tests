@@ -1,13 +1,10 @@
-// These tests run the real main on a simulated machine, which starts with the files in example/.
-import server/scenarios {
-  CommandResult, check_all_or_nothing, check_concurrent, main_host, read_file, run_command,
-  write_file,
-}
+// The example and the command line. The whole command's other tests are in tests/, by subject.
+import server/scenarios { CommandResult, run_command }
 import ./tests/support/clusters { cut_short, holder, listed, silent, write_cluster, write_fields }
 import ./tests/support/history { History, history_options, random_history }
 import ./tests/support/machine {
-  ReportFiles, a1, any_share, b1, catalog, command, edit_file, nodes, plan_options, printed_summary,
-  refusal, report_in, rows, summary_of, with_empty_disk, with_example,
+  any_share, command, plan_options, printed_summary, refusal, report_in, rows, summary_of,
+  with_empty_disk, with_example,
 }
 import ./tests/support/model { World, random_world, roomy_world }
 import ./tests/support/uploads { random_uploads, uploads_options }
@@ -47,15 +44,6 @@ test "the summary of the example" with scenarios {
   })
 }
 
-test "what a listing didn't get to is unknown, and not lost" with scenarios {
-  with_example(() => {
-    edit_file("in/c1.list", "end\t2\n", "")
-    summary = run_command(command).stdout
-    expect summary.contains("stopped early: c1\n") and summary.contains("copies exist: 1\n")
-    expect rows("repairs")[0] == "-1 0 -1 thesis.pdf 3 1 2@c1 1@b1 - -"
-  })
-}
-
 test "the options" with scenarios {
   with_example(() => {
     expect run_command("{command} --target 2").exit_code == 0
@@ -75,57 +63,6 @@ test "the options" with scenarios {
     for share in ["-1", "101", "20.5", "20%", ""] {
       expect run_command("{command} --max-uncataloged={share}").exit_code == 2
     }
-  })
-}
-
-test "bad input at the very end leaves the last report as it was" with scenarios {
-  with_example(() => {
-    expect run_command("{command} --target 2 --grace 200h").exit_code == 0
-    before = (rows("repairs"), rows("abandoned"))
-
-    edit_file("catalog", "end\t5\n", "")
-    expect run_command(command) == CommandResult {
-      exit_code: 1,
-      stderr: "reconcile: catalog:6: the dump is unfinished: it has to close with an end line and a newline\n",
-    }
-
-    expect (rows("repairs"), rows("abandoned")) == before
-  })
-}
-
-test "a listing that's out of order gives no report" with scenarios {
-  with_example(() => {
-    edit_file("in/b1.list", "upload.mp4", "Upload.mp4")
-    expect run_command(command) == CommandResult {
-      exit_code: 1,
-      stderr: "reconcile: in/b1.list:7: \"Upload.mp4\" should be sorted before \"thesis.pdf\"\n",
-    }
-
-    expect read_file("out/repairs.tsv") is none and read_file("out/abandoned.tsv") is none
-  })
-}
-
-test "a no-break space after a rack's name doesn't make it another rack" with scenarios {
-  with_example(() => {
-    edit_file("nodes", "a2\track-a\n", "a2\track-a\u{a0}\n")
-    result = run_command(command)
-    expect result.exit_code == 1 and result.stderr.starts_with("reconcile: nodes:2: the rack ")
-  })
-}
-
-test "a mistyped folder isn't taken for a silent cluster" with scenarios {
-  with_example(() => {
-    expect run_command("--catalog catalog --nodes nodes --listings inn --out out")
-      == CommandResult { exit_code: 3, stderr: "reconcile: \"inn\": no such file or folder\n" }
-  })
-}
-
-test "an input is never overwritten" with scenarios {
-  with_example(() => {
-    write_file("out/repairs.tsv", catalog)
-    result = run_command("--catalog out/repairs.tsv --nodes nodes --listings in --out out")
-    expect result.exit_code == 2 and result.stderr.contains("would overwrite an input")
-    expect read_file("out/repairs.tsv") == catalog.utf8()
   })
 }
 
@@ -162,144 +99,6 @@ test "the files and the summary match the model's" (seed: u64) with scenarios {
 
 test "the plan matches the model's where there's room for many steps" (seed: u64) with scenarios {
   with_empty_disk(() => expect_as_modeled(roomy_world(seed)))
-}
-
-// The two files are replaced one after the other, so this checks each alone.
-test "whatever fails, an output file is the old one or the new one" with scenarios {
-  other = each("out/repairs.tsv", "out/abandoned.tsv")
-  with_example(() => {
-    expect run_command("{command} --target 2 --grace 200h").exit_code == 0
-    check_all_or_nothing(command, ignored_files: [other])
-  })
-}
-
-// Nodes b1 and c1 lose all that they had, so the old generation of budget.xls, which the example
-// calls abandoned, is no longer safe to remove. Node c1 also has 50 leftovers, which need
-// `any_share`.
-fn lose_budget() {
-  leftovers = List.filled_by(50, number => "junk{number.zero_pad(2)} 1 0 OLD\n").join("")
-  write_fields("in/b1.list", "listing b1 T09:20:00Z\nend 0\n")
-  write_fields("in/c1.list", "listing c1 T09:10:00Z\n{leftovers}end 50\n")
-}
-
-test "a disk with room for only the queue leaves the last report as it was" with scenarios {
-  with_example(() => {
-    expect run_command(command).exit_code == 0
-    before = (rows("repairs"), rows("abandoned"))
-
-    lose_budget()
-    main_host().edit_disk(disk => { disk.free_bytes = 1000 })
-    expect run_command("{command} {any_share}").exit_code == 3
-    expect (rows("repairs"), rows("abandoned")) == before
-  })
-}
-
-// Leaves an old report in out/, and then changes the input. Returns that report, and the one that
-// `new_options` would replace it with. Each file tells which of the two it belongs to.
-fn old_and_new_reports(
-  old_options: Str,
-  new_options: Str,
-  change_input: fn() = keep_input,
-) -> (ReportFiles, ReportFiles) {
-  expect run_command("{command} {old_options}").exit_code == 0
-  change_input()
-  expect run_command("{command.replace("--out out", "--out new")} {new_options}").exit_code == 0
-
-  (before, after) = (report_in("out"), report_in("new"))
-  expect before.0 != after.0 and before.1 != after.1
-  expect (before.2 != after.2) == old_options.contains("--plan")
-  (before, after)
-}
-
-fn keep_input() {}
-
-test "however little room there is, a run replaces both files or neither" with scenarios {
-  options = each(any_share, "{any_share} --grace 200h")  // Either file may be the longer one.
-  with_example(() => {
-    (before, after) = old_and_new_reports("", options, lose_budget)
-    needed = (after.0 else "").size + (after.1 else "").size
-    for room in 0..needed by 64 {
-      main_host().edit_disk(disk => { disk.free_bytes = room })
-      expect run_command("{command} {options}").exit_code == 3
-      expect report_in("out") == before
-    }
-
-    main_host().edit_disk(disk => { disk.free_bytes = needed })
-    expect run_command("{command} {options}").exit_code == 0
-    expect report_in("out") == after
-  })
-}
-
-test "whatever fails, a new queue never has an old abandoned list beside it" with scenarios {
-  with_example(() => {
-    (before, after) = old_and_new_reports("", any_share, lose_budget)
-    simulate(() => { _ = run_command("{command} {any_share}") })
-    expect [before, (before.0, after.1, none), after].has(report_in("out"))
-  })
-}
-
-// These options change all three of the example's files.
-const other_plan = "--plan --target 0 --grace 200h"
-
-test "a run that has too little room neither replaces the plan nor removes it" with scenarios {
-  options = each("", "--plan", "--plan --max-per-node 1")
-  with_example(() => {
-    (before, after) = old_and_new_reports(other_plan, options)
-    for room in 0..1000 by 16 {
-      main_host().edit_disk(disk => { disk.free_bytes = room })
-      exit_code = run_command("{command} {options}").exit_code
-      if exit_code == 0 { break }
-      expect exit_code == 3 and report_in("out") == before
-    }
-
-    expect report_in("out") == after
-  })
-}
-
-test "whatever fails, a new queue never has an old plan beside it" with scenarios {
-  options = each("", "--plan", "--plan --max-per-node 1")
-  with_example(() => {
-    (before, after) = old_and_new_reports(other_plan, options)
-    var exit_code = -1
-    simulate(() => { exit_code = run_command("{command} {options}").exit_code })
-    unfinished = [before, (before.0, after.1, before.2), (before.0, after.1, after.2)]
-    expect report_in("out") == after or (exit_code != 0 and unfinished.has(report_in("out")))
-  })
-}
-
-test "two runs at once leave the plan of the one whose queue is left, or none" with scenarios {
-  with_example(
-    () => check_concurrent("{command} --plan", "{command} --target 0 {each("", "--plan")}")
-  )
-}
-
-test "two runs at once leave both files of one of them" with scenarios {
-  with_example(() => check_concurrent(command, "{command} --target 2 --grace 200h"))
-}
-
-test "a damaged input never panics, and a cut one never adds to what's lost or abandoned" (
-  position: u16,
-  new_byte: u8?,
-) with scenarios {
-  (path, original) = each(("catalog", catalog), ("nodes", nodes), ("in/b1.list", b1))
-  var damaged = copy original
-  at = Int(position) % damaged.size
-  if new_byte is some(byte) { damaged[at] = byte } else { damaged.truncate(at) }
-
-  with_example(() => {
-    expect run_command(command).exit_code == 0
-    before = rows("abandoned")
-    write_file(path, damaged)
-    result = run_command(command)
-    expect result.exit_code is 0 | 1
-    if new_byte is none and path == "catalog" { expect result.exit_code == 1 }
-    if new_byte is none and path == "in/b1.list" {
-      expect result.exit_code == 0 and rows("abandoned").all(row => before.has(row))
-      expect ["fragments lost: 1\n", "fragments lost: 2\n"].any(
-        line => result.stdout.contains(line)
-      )
-    }
-  })
 }
 
 test "a moved fragment isn't counted in the rack that it left" with scenarios {
@@ -598,131 +397,6 @@ test "exactly the share passes, and other unused copies count only in the total"
   })
 }
 
-test "a listing that's left from last month doesn't hide its node's losses" with scenarios {
-  with_example(() => {
-    edit_file("in/b1.list", "b1\t2027-01-07", "b1\t2026-12-07")
-    summary = run_command(command).stdout
-    expect rows("repairs").has("-1 0 -1 thesis.pdf 3 2 1@b1 2@c1 - -")
-    expect summary.contains("nodes fully listed: 3 of 5\n  set aside: b1\n  silent: d1\n")
-  })
-}
-
-test "a listing is set aside if it began more than the window from the dump, either way"
-    with scenarios {
-  with_empty_disk(() => {
-    write_cluster(
-      ["x 1 4 OLD a b c d e"],
-      [
-        listed("a", "2027-01-06T21:00:00Z", ["x 1 0 OLD"]),
-        listed("b", "2027-01-06T20:59:59Z", ["gone 1 0 OLD", "x 1 1 OLD"]),
-        listed("c", "T21:00:00Z", []),
-        cut_short("d", "T21:00:01Z", ["x 1 3 OLD", "not a line"]),
-        listed("e", "T09:00:00Z", ["x 1 4 OLD"]),
-      ],
-    )
-    answers = "3 of 5\n  set aside: b\n  set aside: d"
-    summary = summary_of(
-      queued: "1 of 1",
-      unknown: 2,
-      oldest: "21:00",
-      listed: answers,
-      unconfirmed: 1,
-      lost: 1,
-    )
-    expect run_command(command) == CommandResult { stdout: summary.replace("07T21", "06T21") }
-    expect rows("repairs") == ["-1 0 -2 x 1 2 1@b,3@d 2@c - -"] and rows("abandoned").is_empty()
-  })
-}
-
-test "whatever is in a listing that's set aside, the report is as if there were none" (
-  junk: List<u8>,
-) with scenarios {
-  body = each("", "cat.jpg\t1\t2\t2027-01-05T08:00:00Z\nend\t1\n", "end\t7\n", "z\na\n")
-  with_example(() => {
-    summary = run_command(command).stdout
-    without = report_in("out")
-    write_file("in/d1.list", concat(["listing\td1\t2026-12-07T09:00:00Z\n{body}", junk]))
-    expect run_command(command)
-      == CommandResult { stdout: summary.replace("silent:", "set aside:") }
-    expect report_in("out") == without
-  })
-}
-
-test "a dump that's dated a year ahead doesn't get an upload abandoned" with scenarios {
-  with_example(() => {
-    expect run_command(command).exit_code == 0
-    edit_file("catalog", "catalog\t2027", "catalog\t2028")
-    expect refusal().contains("--window")
-  })
-}
-
-test "an object that's written in 9999 doesn't leave the queue" with scenarios {
-  with_example(() => {
-    expect run_command(command).exit_code == 0
-    edit_file("catalog", "thesis.pdf\t3\t2\t2027", "thesis.pdf\t3\t2\t9999")
-    message = refusal()
-    expect message.starts_with("reconcile: catalog:6: ") and message.contains("--window")
-  })
-}
-
-test "a dump that every listing disagrees with is refused, unless the window is widened"
-    with scenarios {
-  with_empty_disk(() => {
-    write_cluster(["x 1 2 OLD a b c"], [holder("a x0"), holder("b x1"), holder("c x2")])
-    edit_file("catalog", "catalog\t2027", "catalog\t2028")
-    expect refusal()
-      == "reconcile: no listing began within --window of the dump, "
-        + "which began at 2028-01-07T09:00:00.000Z\n"
-    expect run_command("{command} --window 8760h").exit_code == 0
-  })
-}
-
-test "a header alone bears the dump out, and a cluster with no header is refused" with scenarios {
-  with_empty_disk(() => {
-    write_cluster(["x 1 1 OLD a b"], [cut_short("a", "OLD", []), cut_short("b", "T09:00:00Z", [])])
-    expect run_command(command).stdout.contains("0 of 2\n  set aside: a\n  silent: b\n")
-
-    write_fields("in/b.list", "listing b T09:00:00Z")
-    expect refusal().contains("--window")
-
-    write_fields("in/a.list", "listing a OLD")
-    expect refusal() == "reconcile: the --listings folder has no NODE.list with a whole header\n"
-  })
-}
-
-test "an object that no node has isn't excused by a time in 9999" with scenarios {
-  with_empty_disk(() => {
-    write_cluster(["x 1 2 9999-01-01T00:00:00Z a b c"], [holder("a"), holder("b"), holder("c")])
-    expect refusal().contains("--window")
-  })
-}
-
-test "a nodes file without its last two bytes doesn't invent a rack" with scenarios {
-  with_example(() => {
-    edit_file("nodes", "rack-d\n", "rack-")
-    expect refusal() == "reconcile: nodes:5: the last line has no newline, so it may be cut short\n"
-  })
-}
-
-test "a nodes file is refused wherever it's cut, and accepted whole" with scenarios {
-  whole = concat([each("", "\u{feff}"), nodes.replace("\n", each("\n", "\r\n"))])
-  with_example(() => {
-    summary = run_command(command).stdout
-    for size in 0..whole.size {
-      cut = whole[..size]
-      write_file("nodes", cut)
-
-      // A cut between lines drops a node that the other files name.
-      is_between_lines = cut.is_empty() or cut.ends_with("\n")
-      expect refusal()
-        .contains(if is_between_lines { "isn't in the nodes file" } else { "newline" })
-    }
-
-    write_file("nodes", whole)
-    expect run_command(command) == CommandResult { stdout: summary }
-  })
-}
-
 test "a node's latest time decides, and a copy that readers can't find is queued" with scenarios {
   with_empty_disk(() => {
     write_cluster(
@@ -900,16 +574,6 @@ test "a refused run leaves the plan, and a successful one without --plan removes
   })
 }
 
-test "an input that's named plan.tsv is neither overwritten nor removed" with scenarios {
-  (name, contents) = each(("catalog", catalog), ("nodes", nodes))
-  with_example(() => {
-    write_file("out/plan.tsv", contents)
-    result = run_command(command.replace(" {name} ", " out/plan.tsv ") + each("", " --plan"))
-    expect result.exit_code == 2 and result.stderr.contains("would overwrite an input")
-    expect read_file("out/plan.tsv") == contents.utf8()
-  })
-}
-
 test "a node's steps go to the most endangered objects, up to the limit" with scenarios {
   with_empty_disk(() => {
     write_cluster(
@@ -1042,41 +706,6 @@ test "a copy on a node that's named for another fragment gets nothing removed" w
     )
     expect run_command(command) == CommandResult { stdout: summary }
     expect rows("abandoned") == ["a y 1 0 2026-12-31T00:00:00.000Z superseded"]
-  })
-}
-
-test "racks that look alike don't hide an object that's all in one" with scenarios {
-  (first, second) = each(
-    ("A", concat(["A", [0xa0]])),
-    ("A", concat(["A", [0xad]])),
-    ("A", concat(["A", "\u{2800}"])),
-    ("\u{e9}", concat(["e", "\u{301}"])),
-  )
-  with_empty_disk(() => {
-    write_cluster(["x 1 1 OLD a1 a2"], [holder("a1 x0"), holder("a2 x1")])
-    write_file("nodes", "a1\tHall 2/row #3~\na2\tHall 2/row #3~\n")
-    expect run_command(command).exit_code == 0 and rows("repairs") == ["0 0 1 x 1 - - - - -"]
-
-    write_file("nodes", concat(["a1\t{first}\na2\t", second, "\n"]))
-    line_number = if first == "A" { 2 } else { 1 }
-    expect refusal().starts_with("reconcile: nodes:{line_number}: the rack ")
-  })
-}
-
-test "a run with no listings leaves the last report" with scenarios {
-  with_example(() => {
-    expect run_command("{command} --plan").exit_code == 0
-    before = report_in("out")
-
-    write_file("zipped/a1.list.gz", a1)
-    write_file("zipped/b1.list", "")
-    zipped = command.replace(" in ", " zipped ")
-    result = run_command(zipped)
-    expect (result.exit_code, result.stdout) == (1, "")
-    expect result.stderr.contains("--listings") and report_in("out") == before
-
-    write_fields("zipped/b1.list", "listing b1 T08:00:00Z\n")
-    expect run_command(zipped).stdout.contains("nodes fully listed: 0 of 5\n")
   })
 }
 

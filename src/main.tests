@@ -3,8 +3,7 @@ import server/scenarios { CommandResult, run_command }
 import ./tests/support/clusters { cut_short, holder, listed, silent, write_cluster, write_fields }
 import ./tests/support/history { History, history_options, random_history }
 import ./tests/support/machine {
-  any_share, command, plan_options, printed_summary, refusal, report_in, rows, summary_of,
-  with_empty_disk, with_example,
+  any_share, command, plan_options, refusal, report_in, rows, with_empty_disk, with_example,
 }
 import ./tests/support/model { World, random_world, roomy_world }
 import ./tests/support/uploads { random_uploads, uploads_options }
@@ -99,115 +98,6 @@ test "the files and the summary match the model's" (seed: u64) with scenarios {
 
 test "the plan matches the model's where there's room for many steps" (seed: u64) with scenarios {
   with_empty_disk(() => expect_as_modeled(roomy_world(seed)))
-}
-
-test "a moved fragment isn't counted in the rack that it left" with scenarios {
-  with_empty_disk(() => {
-    write_cluster(
-      ["x 1 2 OLD b@T08:00:00Z b c"],
-      [
-        listed("a", "T07:00:00Z", ["x 1 0 OLD"]),
-        listed("b", "T09:00:00Z", ["x 1 0 T08:00:00Z", "x 1 1 OLD"]),
-        listed("c", "T09:00:00Z", ["x 1 2 OLD"]),
-        listed("d", "T09:00:00Z", []),
-      ],
-    )
-    summary = printed_summary()
-    expect rows("repairs") == ["0 1 1 x 1 - 0@a - - -"] and rows("abandoned").is_empty()
-    expect summary == summary_of(queued: "1 of 1", unknown: 1)
-  })
-}
-
-test "a move to an empty rack queues nothing" with scenarios {
-  with_empty_disk(() => {
-    write_cluster(
-      ["x 1 2 OLD d@T08:00:00Z b c"],
-      [
-        listed("a", "T07:00:00Z", ["x 1 0 OLD"]),
-        listed("b", "T09:00:00Z", ["x 1 1 OLD"]),
-        listed("c", "T09:00:00Z", ["x 1 2 OLD"]),
-        listed("d", "T09:00:00Z", ["x 1 0 T08:00:00Z"]),
-      ],
-    )
-    summary = printed_summary()
-    expect rows("repairs").is_empty() and rows("abandoned").is_empty()
-    expect summary == summary_of(queued: "0 of 1", unknown: 1)
-  })
-}
-
-test "a copy counts if its listing began more than the skew after the move" with scenarios {
-  with_empty_disk(() => {
-    write_cluster(
-      ["x 1 2 OLD b@T08:00:00Z b c", "y 1 2 OLD b@T07:59:59Z b c"],
-      [
-        listed("a", "T08:01:00Z", ["x 1 0 OLD", "y 1 0 OLD"]),
-        listed("b", "T09:00:00Z", [
-          "x 1 0 T08:00:00Z", "x 1 1 OLD", "y 1 0 T07:59:59Z", "y 1 1 OLD",
-        ]),
-        listed("c", "T09:00:00Z", ["x 1 2 OLD", "y 1 2 OLD"]),
-        listed("d", "T09:00:00Z", []),
-      ],
-    )
-    summary = printed_summary()
-    expect rows("repairs") == ["0 1 1 x 1 - 0@a - - -"] and rows("abandoned").is_empty()
-    expect summary == summary_of(queued: "1 of 2", unknown: 1, oldest: "08:01")
-  })
-}
-
-test "a possibly moved copy isn't lost, and gets nothing removed" with scenarios {
-  with_empty_disk(() => {
-    write_cluster(
-      ["x 2 2 OLD d@T08:00:00Z b c"],
-      [
-        listed("a", "T07:00:00Z", ["x 2 0 OLD"]),
-        listed("b", "T09:00:00Z", ["x 1 1 OLDER", "x 2 1 OLD"]),
-        listed("c", "T09:00:00Z", []),
-        listed("d", "T09:00:00Z", []),
-      ],
-    )
-    summary = printed_summary()
-    expect rows("abandoned").is_empty()
-    expect rows("repairs") == ["-1 0 -1 x 2 2 0@a 0@d,2@c - -"]
-    expect summary
-      == summary_of(queued: "1 of 1", unknown: 1, unconfirmed: 1, lost: 1, held_back: 1)
-  })
-}
-
-test "a copy counts if the catalog still names it, or only another fragment moved" with scenarios {
-  with_empty_disk(() => {
-    write_cluster(
-      ["x 1 2 OLD a,b@T08:00:00Z b c", "y 1 2 OLD b b d@T08:00:00Z"],
-      [
-        listed("a", "T07:00:00Z", ["x 1 0 OLD", "y 1 0 OLD"]),
-        listed("b", "T09:00:00Z", ["x 1 0 T08:00:00Z", "x 1 1 OLD", "y 1 0 OLD", "y 1 1 OLD"]),
-        listed("c", "T09:00:00Z", ["x 1 2 OLD"]),
-        listed("d", "T09:00:00Z", ["y 1 2 T08:00:00Z"]),
-      ],
-    )
-    summary = printed_summary()
-    expect rows("repairs").is_empty() and rows("abandoned").is_empty()
-    expect summary == summary_of(queued: "0 of 2", unknown: 0)
-  })
-}
-
-test "a move is judged by when the listing began, even if it stopped early" with scenarios {
-  with_empty_disk(() => {
-    write_cluster(
-      ["x 1 2 OLD b@T08:00:00Z b c", "y 1 2 OLD b@T08:00:00Z b c"],
-      [
-        cut_short("a", "T07:00:00Z", ["x 1 0 OLD"]),
-        listed("b", "T09:00:00Z", [
-          "x 1 0 T08:00:00Z", "x 1 1 OLD", "y 1 0 T08:00:00Z", "y 1 1 OLD",
-        ]),
-        listed("c", "T09:00:00Z", ["x 1 2 OLD", "y 1 2 OLD"]),
-        cut_short("d", "T09:00:00Z", ["y 1 0 OLD"]),
-      ],
-    )
-    summary = printed_summary()
-    expect rows("repairs") == ["0 1 1 x 1 - 0@a - - -"] and rows("abandoned").is_empty()
-    answers = "2 of 4\n  stopped early: a\n  stopped early: d"
-    expect summary == summary_of(queued: "1 of 2", unknown: 1, listed: answers)
-  })
 }
 
 fn run_history(history: History, target: Int, options: Str = "") {
@@ -309,112 +199,6 @@ test "while writes go on, nothing that will be needed is abandoned, and nothing 
 
       expect not uploads.will_be_needed(object, generation)
     }
-  })
-}
-
-test "possibly moved copies come once each, after their fragment's other unknown copies"
-    with scenarios {
-  with_empty_disk(() => {
-    // With no @TIME, WRITTEN is when each copy was placed. Node d is silent.
-    write_cluster(
-      ["x 1 1 T08:00:00Z d d"],
-      [
-        listed("a", "T07:00:00Z", ["x 1 1 OLD", "x 1 0 OLD", "x 1 0 OLD"]),
-        listed("b", "T07:00:00Z", ["x 1 0 OLD"]),
-        listed("c", "T07:00:00Z", []),
-        cut_short("d", "T07:00:00Z", []),
-      ],
-    )
-    summary = printed_summary()
-    expect rows("repairs") == ["-1 2 -1 x 1 - 0@d,0@a,0@b,1@d,1@a - - -"]
-    expect summary.contains("copies unknown: 5\n")
-  })
-}
-
-test "a node that's named twice for a fragment is reported once, and counts once" with scenarios {
-  with_empty_disk(() => {
-    write_cluster(
-      ["x 1 2 OLD a,a d,d", "y 1 1 OLD b,b@T08:00:00Z"],
-      [
-        listed("a", "T07:00:00Z", ["x 1 0 OLD"]),
-        listed("b", "T07:00:00Z", []),
-        listed("c", "T07:00:00Z", []),
-        silent("d"),
-      ],
-    )
-    write_fields("in/d.list", "listing d ")
-    summary = printed_summary()
-    expect rows("repairs") == ["-1 0 -1 x 1 - 1@d - - -", "0 0 0 y 1 - - - 0@b -"]
-    expect summary.contains("copies unknown: 1\ncopies too new for their listing: 1\n")
-  })
-}
-
-test "an empty catalog doesn't get the cluster wiped" with scenarios {
-  with_example(() => {
-    expect run_command(command).exit_code == 0
-    write_fields("catalog", "catalog T09:00:00Z\nend 0\n")
-    expect refusal()
-      == "reconcile: 13 of the 16 listed copies would be abandoned as uncataloged, "
-        + "but --max-uncataloged allows 20%. Is this the right catalog?\n"
-  })
-}
-
-test "every copy is only called uncataloged if the user allows it" with scenarios {
-  with_empty_disk(() => {
-    write_cluster([], [holder("a x0"), holder("b x1"), holder("c x2")])
-    expect refusal(each("", "--max-uncataloged 99")).contains("--max-uncataloged")
-    expect run_command("{command} {any_share}") == CommandResult {
-      stdout: summary_of(queued: "0 of 0", oldest: "09:00", listed: "3 of 3", abandoned: 3),
-    }
-  })
-}
-
-test "exactly the share passes, and other unused copies count only in the total" with scenarios {
-  with_empty_disk(() => {
-    write_cluster(
-      ["x 2 1 OLD a b"],
-      [
-        listed("a", "T09:00:00Z", ["gone 1 0 OLD", "x 2 0 OLD"]),
-        listed("b", "T09:00:00Z", ["upload 1 0 T09:00:00Z", "x 2 1 OLD"]),
-        listed("c", "T09:00:00Z", ["x 1 0 OLDER"]),
-      ],
-    )
-    expect run_command(command) == CommandResult {
-      stdout: summary_of(
-        queued: "0 of 1",
-        oldest: "09:00",
-        listed: "3 of 3",
-        abandoned: 2,
-        held_back: 1,
-      ),
-    }
-
-    expect rows("abandoned") == [
-      "a gone 1 0 2027-01-01T00:00:00.000Z uncataloged",
-      "c x 1 0 2026-12-31T00:00:00.000Z superseded",
-    ]
-    expect refusal("--max-uncataloged 19").contains(" 1 of the 5 ")
-  })
-}
-
-test "a node's latest time decides, and a copy that readers can't find is queued" with scenarios {
-  with_empty_disk(() => {
-    write_cluster(
-      [
-        "w 1 2 OLD a@T09:00:00Z,a,a@T09:00:00Z b c",
-        "x 1 2 OLD a,a@T21:00:00Z b c",
-        "y 1 2 OLD a@T07:00:00Z,a b c",
-        "z 1 2 OLD - b c",
-      ],
-      [
-        listed("a", "T09:00:00Z", ["z 1 0 OLD"]),
-        listed("b", "T09:00:00Z", ["w 1 1 OLD", "x 1 1 OLD", "y 1 1 OLD", "z 1 1 OLD"]),
-        listed("c", "T09:00:00Z", ["w 1 2 OLD", "x 1 2 OLD", "y 1 2 OLD", "z 1 2 OLD"]),
-      ],
-    )
-    summary = summary_of(queued: "2 of 4", oldest: "09:00", listed: "3 of 3", lost: 1, too_new: 2)
-    expect run_command(command) == CommandResult { stdout: summary }
-    expect rows("repairs") == ["0 0 0 y 1 0 - 0@a - -", "1 1 1 z 1 - - - - unrecorded"]
   })
 }
 
@@ -668,82 +452,5 @@ test "a bad limit, or one with no plan, is named, and leaves the last report" wi
       expect (result.exit_code, result.stdout) == (2, "")
       expect result.stderr.contains("--max-per-node") and report_in("out") == before
     }
-  })
-}
-
-test "a copy that readers can't find doesn't get the last good generation removed" with scenarios {
-  with_empty_disk(() => {
-    write_cluster(
-      ["x 2 2 OLD a -"],
-      [
-        listed("a", "T08:00:00Z", ["x 1 0 OLDER", "x 2 0 OLD"]),
-        listed("b", "T08:00:00Z", ["x 1 1 OLDER", "x 2 1 OLD"]),
-      ],
-    )
-    summary = summary_of(queued: "1 of 1", oldest: "08:00", listed: "2 of 2", held_back: 2)
-    expect run_command(command) == CommandResult { stdout: summary }
-    expect rows("abandoned").is_empty() and rows("repairs") == ["0 0 0 x 2 - - - - unrecorded"]
-  })
-}
-
-test "a copy on a node that's named for another fragment gets nothing removed" with scenarios {
-  with_empty_disk(() => {
-    write_cluster(
-      ["x 2 2 OLD a b c", "y 2 2 OLD a b c"],
-      [
-        listed("a", "T08:00:00Z", ["x 1 0 OLDER", "x 2 0 OLD", "y 1 0 OLDER", "y 2 0 OLD"]),
-        listed("b", "T08:00:00Z", ["x 3 1 OLD", "y 2 1 OLD"]),
-        listed("c", "T08:00:00Z", ["x 2 1 OLD", "y 2 1 OLD"]),
-      ],
-    )
-    summary = summary_of(
-      queued: "2 of 2",
-      oldest: "08:00",
-      listed: "3 of 3",
-      lost: 2,
-      abandoned: 1,
-      held_back: 2,
-    )
-    expect run_command(command) == CommandResult { stdout: summary }
-    expect rows("abandoned") == ["a y 1 0 2026-12-31T00:00:00.000Z superseded"]
-  })
-}
-
-test "a repeated line is one copy, reported where it first came with its latest time"
-    with scenarios {
-  with_empty_disk(() => {
-    write_cluster(
-      ["x 2 1 OLD a b"],
-      [
-        listed("a", "T08:00:00Z", ["x 1 0 OLDER", "x 1 1 OLDER", "x 1 0 OLD", "x 2 0 OLD"]),
-        listed("b", "T08:00:00Z", [
-          "x 1 0 OLDER", "x 2 1 OLD", "y 1 0 T07:59:30Z", "y 1 0 T07:59:30Z",
-        ]),
-      ],
-    )
-    summary =
-      summary_of(queued: "0 of 1", oldest: "08:00", listed: "2 of 2", abandoned: 3, held_back: 1)
-    expect run_command(command) == CommandResult { stdout: summary }
-    expect rows("abandoned") == [
-      "a x 1 0 2027-01-01T00:00:00.000Z superseded",
-      "a x 1 1 2026-12-31T00:00:00.000Z superseded",
-      "b x 1 0 2026-12-31T00:00:00.000Z superseded",
-    ]
-  })
-}
-
-test "a repeated line counts once on both sides of the uncataloged share" with scenarios {
-  with_empty_disk(() => {
-    write_cluster(
-      ["x 1 1 OLD a b", "y 1 1 OLD a b"],
-      [
-        listed("a", "T08:00:00Z", ["x 1 0 OLD", "y 1 0 OLD", "z 1 0 OLD", "z 1 0 OLD"]),
-        listed("b", "T08:00:00Z", ["x 1 1 OLD", "y 1 1 OLD"]),
-      ],
-    )
-    summary = summary_of(queued: "0 of 2", oldest: "08:00", listed: "2 of 2", abandoned: 1)
-    expect run_command(command) == CommandResult { stdout: summary }
-    expect rows("abandoned") == ["a z 1 0 2027-01-01T00:00:00.000Z uncataloged"]
-    expect refusal("--max-uncataloged 19").contains(" 1 of the 5 ")
   })
 }

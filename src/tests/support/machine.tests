@@ -1,5 +1,5 @@
 // Runs the real main on a simulated machine, and reads back what it wrote.
-import server/scenarios { read_file, run_command, write_file }
+import server/scenarios { CommandResult, read_file, run_command, write_file }
 import /src/main
 
 pub const catalog: [u8] = embed "../../../example/catalog.tsv"
@@ -100,4 +100,30 @@ pub fn summary_of(
     copies unused, but not safe to remove: {held_back}
 
     """
+}
+
+// Runs the command with --plan, and checks that it prints what it would without, and these totals.
+pub fn planned_rows(
+  rebuilds: Int = 0,
+  copies: Int = 0,
+  left_lost: Int = 0,
+  left_under: Int = 0,
+  target: Int = 1,
+  limit: Int? = none,
+  put_off: Int = 0,
+) -> List<Text> {
+  summary = run_command("{command} --target {target}").stdout
+  without = (rows("repairs"), rows("abandoned"))
+  totals = """
+    rebuilds planned: {rebuilds}
+    copies planned: {copies}
+    fragments left lost: {left_lost}
+    objects left under the target: {left_under}
+
+    """
+  last_line = if limit is none { "" } else { "steps put off: {put_off}\n" }
+  expect run_command("{command} --target {target} {plan_options(limit)}")
+    == CommandResult { stdout: summary + totals + last_line }
+  expect (rows("repairs"), rows("abandoned")) == without
+  rows("plan")
 }

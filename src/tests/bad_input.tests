@@ -1,9 +1,20 @@
-// Input that's malformed, cut short or not there.
+// Input that's oddly written, malformed, cut short or not there.
 import server/scenarios { CommandResult, read_file, run_command, write_file }
 import ./support/clusters { holder, write_cluster, write_fields }
 import ./support/machine {
-  a1, b1, catalog, command, edit_file, nodes, refusal, report_in, rows, with_empty_disk,
-  with_example,
+  a1, b1, catalog, command, edit_file, nodes, printed_summary, refusal, report_in, rows, summary_of,
+  with_empty_disk, with_example,
+}
+
+test "CR LF, a byte-order mark, time zones and an object named end are accepted" with scenarios {
+  with_empty_disk(() => {
+    write_fields("catalog", "catalog T10:00:00+01:00\r\nend 1 1 OLD a1 b1\r\nend 1\r\n")
+    write_fields("nodes", "\u{feff}a1 rack-a\r\n\r\nb1 rack-b\r\n")
+    write_fields("in/a1.list", "listing a1 T03:30:00-05:00\r\nend 1 0 OLD\r\nend 1\r\n")
+    write_fields("in/b1.list", "listing b1 T09:00:00Z\nend 1 1 OLD\nend 1\n")
+    expect printed_summary() == summary_of(queued: "0 of 1", oldest: "08:30", listed: "2 of 2")
+    expect rows("repairs").is_empty() and rows("abandoned").is_empty()
+  })
 }
 
 test "bad input at the very end leaves the last report as it was" with scenarios {
@@ -46,6 +57,14 @@ test "a mistyped folder isn't taken for a silent cluster" with scenarios {
   with_example(() => {
     expect run_command("--catalog catalog --nodes nodes --listings inn --out out")
       == CommandResult { exit_code: 3, stderr: "reconcile: \"inn\": no such file or folder\n" }
+  })
+}
+
+test "a listing of a node that isn't in the nodes file is named" with scenarios {
+  with_empty_disk(() => {
+    write_cluster(["x 1 1 OLD a1 b1"], [holder("a1 x0"), holder("b1 x1")])
+    write_fields("in/c1.list", "listing c1 T09:00:00Z\nend 0\n")
+    expect refusal() == "reconcile: c1.list is a listing of a node that isn't in the nodes file\n"
   })
 }
 

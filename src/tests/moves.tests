@@ -1,6 +1,6 @@
-// Copies that may have been moved since they were listed.
+// Copies that were moved or placed at about the time of a listing.
 import server/scenarios
-import ./support/clusters { cut_short, listed, write_cluster }
+import ./support/clusters { cut_short, holder, listed, write_cluster }
 import ./support/machine { printed_summary, rows, summary_of, with_empty_disk }
 
 test "a moved fragment isn't counted in the rack that it left" with scenarios {
@@ -128,5 +128,17 @@ test "possibly moved copies come once each, after their fragment's other unknown
     summary = printed_summary()
     expect rows("repairs") == ["-1 2 -1 x 1 - 0@d,0@a,0@b,1@d,1@a - - -"]
     expect summary.contains("copies unknown: 5\n")
+  })
+}
+
+test "a copy is too new for its listing if it was placed within the skew of it" with scenarios {
+  with_empty_disk(() => {
+    write_cluster(
+      ["x 1 2 OLD a1 b1 c1@T08:50:00Z", "y 1 2 OLD a1 b1 c1@T08:49:59Z"],
+      [holder("a1 x0 y0"), holder("b1 x1 y1"), holder("c1")],
+    )
+    expect printed_summary("--skew 10m")
+      == summary_of(queued: "1 of 2", oldest: "09:00", listed: "3 of 3", lost: 1, too_new: 1)
+    expect rows("repairs") == ["0 0 0 y 1 2 - 2@c1 - -"] and rows("abandoned").is_empty()
   })
 }

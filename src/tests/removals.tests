@@ -1,8 +1,8 @@
-// What keeps copies off the abandoned list: --max-uncataloged, and copies that readers can't find.
+// What keeps copies off the abandoned list, including --max-uncataloged and --grace.
 import server/scenarios { CommandResult, run_command }
 import ./support/clusters { holder, listed, write_cluster, write_fields }
 import ./support/machine {
-  any_share, command, refusal, rows, summary_of, with_empty_disk, with_example,
+  any_share, command, printed_summary, refusal, rows, summary_of, with_empty_disk, with_example,
 }
 
 test "an empty catalog doesn't get the cluster wiped" with scenarios {
@@ -88,5 +88,21 @@ test "a copy on a node that's named for another fragment gets nothing removed" w
     )
     expect run_command(command) == CommandResult { stdout: summary }
     expect rows("abandoned") == ["a y 1 0 2026-12-31T00:00:00.000Z superseded"]
+  })
+}
+
+test "the grace and the skew add up, and an index that the object lacks is kept" with scenarios {
+  with_empty_disk(() => {
+    write_cluster(
+      ["x 3 1 T08:40:00Z a1 b1"],
+      [
+        listed("a1", "T09:00:00Z", ["x 1 0 T08:29:59Z", "x 2 0 T08:30:00Z", "x 3 0 T08:40:00Z"]),
+        listed("b1", "T09:00:00Z", ["x 3 1 T08:40:00Z", "x 3 2 T08:40:00Z"]),
+      ],
+    )
+    expect printed_summary("--grace 25m --skew 5m")
+      == summary_of(queued: "0 of 1", oldest: "09:00", listed: "2 of 2", abandoned: 1, held_back: 2)
+    expect rows("abandoned") == ["a1 x 1 0 2027-01-07T08:29:59.000Z superseded"]
+    expect rows("repairs").is_empty()
   })
 }

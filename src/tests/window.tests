@@ -2,7 +2,8 @@
 import server/scenarios { CommandResult, run_command, write_file }
 import ./support/clusters { cut_short, holder, listed, write_cluster, write_fields }
 import ./support/machine {
-  command, edit_file, refusal, report_in, rows, summary_of, with_empty_disk, with_example,
+  command, edit_file, printed_summary, refusal, report_in, rows, summary_of, with_empty_disk,
+  with_example,
 }
 
 test "a listing that's left from last month doesn't hide its node's losses" with scenarios {
@@ -101,5 +102,22 @@ test "an object that no node has isn't excused by a time in 9999" with scenarios
   with_empty_disk(() => {
     write_cluster(["x 1 2 9999-01-01T00:00:00Z a b c"], [holder("a"), holder("b"), holder("c")])
     expect refusal().contains("--window")
+  })
+}
+
+test "a narrower window has the same exact edges" with scenarios {
+  with_empty_disk(() => {
+    write_cluster(
+      ["x 1 2 OLD a1 b1 c1"],
+      [
+        listed("a1", "T08:00:00Z", ["x 1 0 OLD"]),
+        listed("b1", "T10:00:00Z", ["x 1 1 OLD"]),
+        listed("c1", "T07:59:59Z", ["x 1 2 OLD"]),
+      ],
+    )
+    answers = "2 of 3\n  set aside: c1"
+    expect printed_summary("--window 1h")
+      == summary_of(queued: "1 of 1", unknown: 1, oldest: "08:00", listed: answers)
+    expect rows("repairs") == ["0 1 0 x 1 - 2@c1 - - -"] and rows("abandoned").is_empty()
   })
 }

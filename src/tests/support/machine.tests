@@ -42,8 +42,8 @@ pub fn plan_options(limit: Int?) -> Text {
 }
 
 // Expects the run to succeed, and returns its summary.
-pub fn printed_summary() -> Text {
-  result = run_command(command)
+pub fn printed_summary(options: Str = "") -> Text {
+  result = run_command("{command} {options}")
   expect result.exit_code == 0
   result.stdout
 }

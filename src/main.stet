@@ -10,7 +10,7 @@ import ./merge { Merge }
 import ./plan { limit_plan, plan_repairs, sort_plans }
 import ./reconcile { Percent, reconcile }
 import ./records { BadInput }
-import ./repair_queue { RepairQueue }
+import ./rank_sorter { RankSorter }
 import ./repairs { Assessment }
 import ./report
 import ./steps { Endangered, StepLimit }
@@ -52,8 +52,8 @@ claim never uses files except [
   io.make_folders,
   io.lock,
   file_changes.remove_temps,
-  RepairQueue.new,
-  RepairQueue.add,
+  RankSorter.new,
+  RankSorter.add,
   Backlog.new,
   Backlog.add,
   Backlog.each,
@@ -72,11 +72,11 @@ fn run(options: Options) {
   claim before reconcile(merge, _, _, _, _, _, _) { merge.window == options.window }
 
   // The queue isn't written, and the run doesn't succeed, unless all of the input has been read.
-  claim before write_queue(_, _, _) { reconcile returned _ }
-  claim if succeeds { reconcile returned _ and write_queue returned _ }
+  claim before write_sorted(_, _, _) { reconcile returned _ }
+  claim if succeeds { reconcile returned _ and write_sorted returned _ }
 
   // Nor is any file replaced, which is a save's last step, until then.
-  claim before Disk.publish { reconcile returned _ and write_queue returned _ }
+  claim before Disk.publish { reconcile returned _ and write_sorted returned _ }
 
   // No report is written unless some listing's header is within the window.
   claim before Disk.publish {
@@ -188,12 +188,12 @@ fn write_report(
   claim if succeeds { merge.is_in_step() and merge.is_finished() }
 
   // The queue that's written is the one that was filled.
-  claim before write_queue(_, queue, _) {
+  claim before write_sorted(_, queue, _) {
     last reconcile(_, _, _, _, filled, _, _) returned _ and queue.added == filled.added
   }
 
   timing = Timing { dump_began: merge.dump_began, grace: options.grace, skew: options.skew }
-  var queue = RepairQueue(options.out.path())
+  var queue = RankSorter(options.out.path())
   write_abandoned(report.abandoned_header)
   summary = reconcile(
     edit merge,
@@ -204,7 +204,7 @@ fn write_report(
     write_abandoned,
     on_queued,
   )
-  write_queue(report.repairs_header, queue, edit repairs_file)
+  write_sorted(report.repairs_header, queue, edit repairs_file)
   summary.text(merge.nodes(), merge.answers)
 }
 
@@ -219,7 +219,7 @@ fn write_plan(options: Options, merge: Merge, edit backlog: Backlog, edit file: 
   claim before limit_plan(_, _, _, limit, _) { options.max_per_node == limit }
 
   // The lines that are written are those that were planned.
-  claim before write_queue(_, written, _) {
+  claim before write_sorted(_, written, _) {
     if options.max_per_node is none {
       last plan_repairs(_, _, _, filled) returned _ and written.added == filled.added
     } else {
@@ -227,7 +227,7 @@ fn write_plan(options: Options, merge: Merge, edit backlog: Backlog, edit file: 
     }
   }
 
-  var lines = RepairQueue(options.out.path())
+  var lines = RankSorter(options.out.path())
   summary = if options.max_per_node is some(limit) {
     plans = sort_plans(edit backlog, merge.nodes(), options.target, options.out.path())
     limit_plan(plans, merge.nodes(), options.target, limit, edit lines)
@@ -235,13 +235,14 @@ fn write_plan(options: Options, merge: Merge, edit backlog: Backlog, edit file: 
     plan_repairs(edit backlog, merge.nodes(), options.target, edit lines)
   }
 
-  write_queue(report.plan_header, lines, edit file)
+  write_sorted(report.plan_header, lines, edit file)
   summary.text()
 }
 
-fn write_queue(header: Str, queue: RepairQueue, edit file: Writer) {
+// Writes all of repairs.tsv or plan.tsv.
+fn write_sorted(header: Str, lines: RankSorter, edit file: Writer) {
   claim if succeeds {
-    RepairQueue.write_to returned _ and RepairQueue.write_to.calls.size == 1
+    RankSorter.write_to returned _ and RankSorter.write_to.calls.size == 1
   }
 
   // Nothing is left in a buffer, where it might yet fail to fit on the disk.
@@ -250,7 +251,7 @@ fn write_queue(header: Str, queue: RepairQueue, edit file: Writer) {
   }
 
   file.add(header)
-  queue.write_to(lines => file.add(lines))
+  lines.write_to(piece => file.add(piece))
   file.sync()
 }
 

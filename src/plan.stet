@@ -2,7 +2,7 @@
 import io
 import ./backlog { Backlog }
 import ./cluster { Node }
-import ./repair_queue { RepairQueue }
+import ./rank_sorter { RankSorter }
 import ./report
 import ./sorted_plans { Planned, SortedPlans }
 import ./steps { Endangered, Step, StepLimit, new_copies, plan_steps, steps_that_stay }
@@ -14,7 +14,7 @@ pub fn plan_repairs(
   edit backlog: Backlog,
   nodes: [Node],
   target: Size,
-  edit lines: RepairQueue,
+  edit lines: RankSorter,
 ) -> PlanSummary {
   // A line shows one of its object's steps, and goes under that object's rank.
   claim before report.plan_line(object, step, _) {
@@ -24,7 +24,7 @@ pub fn plan_repairs(
       and steps.has(step)
   }
 
-  claim before RepairQueue.add(_, rank, line) {
+  claim before RankSorter.add(_, rank, line) {
     last report.plan_line(object, _, _) returned made and made == line and rank == object.rank
   }
 
@@ -71,7 +71,7 @@ pub fn limit_plan(
   nodes: [Node],
   target: Size,
   limit: StepLimit,
-  edit lines: RepairQueue,
+  edit lines: RankSorter,
 ) -> PlanSummary {
   // Over the whole plan, no node is the destination of more steps than the limit.
   claim if succeeds {
@@ -91,7 +91,7 @@ pub fn limit_plan(
       and steps.has(step)
   }
 
-  claim before RepairQueue.add(_, rank, line) {
+  claim before RankSorter.add(_, rank, line) {
     last report.plan_line(object, _, _) returned made and made == line and rank == object.rank
   }
 

@@ -4,7 +4,7 @@ import ./abandoned
 import ./cluster { Entry, Node, Object, Timing }
 import ./merge { Merge }
 import ./records { BadInput }
-import ./repair_queue { Queued, RepairQueue }
+import ./rank_sorter { Ranked, RankSorter }
 import ./repairs { Assessment }
 import ./report
 import ./summary { Summary }
@@ -30,7 +30,7 @@ pub fn reconcile(
   timing: Timing,
   target: Size,
   max_uncataloged: Percent,
-  edit queue: RepairQueue,
+  edit queue: RankSorter,
   write_abandoned: fn([u8]) fails io.Error,
   on_queued: fn([u8], Entry, Assessment) fails io.Error,
 ) -> Summary {
@@ -81,13 +81,13 @@ pub fn reconcile(
           and repairs.assess(entry, object.sightings, merged.nodes(), timing) returns assessment
           and assessment.needs_repair(target)
           and report.repair_line(object.name, entry, assessment, merged.nodes()) returns line {
-        queue.added.has(Queued { rank: assessment.rank, line })
+        queue.added.has(Ranked { rank: assessment.rank, record: line })
       }
     }
   }
 
   // No other is, and a line is queued under the rank that it shows.
-  claim before RepairQueue.add(_, rank, line) {
+  claim before RankSorter.add(_, rank, line) {
     last report.repair_line(_, _, assessment, _) returned made
       and made == line
       and rank == assessment.rank
@@ -95,7 +95,7 @@ pub fn reconcile(
   }
 
   // That line is for the object just merged, which is only queued once.
-  claim before RepairQueue.add(_, _, _) {
+  claim before RankSorter.add(_, _, _) {
     last Merge.next(merged) returned some(object)
       and last report.repair_line(name, entry, assessment, _) returned _
       and name == object.name
@@ -103,8 +103,8 @@ pub fn reconcile(
       and assessment == repairs.assess(entry, object.sightings, merged.nodes(), timing)
   }
 
-  claim before RepairQueue.add(_, _, _) {
-    after RepairQueue.add(_, _, _) returned _ { Merge.next called }
+  claim before RankSorter.add(_, _, _) {
+    after RankSorter.add(_, _, _) returned _ { Merge.next called }
   }
 
   // It only succeeds if all of the input was read, and none of it was refused.

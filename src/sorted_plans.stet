@@ -4,7 +4,7 @@
 // queue down. There may be too many to hold in memory, so they're sorted as the queue's lines are.
 import bytes { Bytes }
 import io
-import ./repair_queue { RepairQueue }
+import ./rank_sorter { RankSorter }
 import ./steps { Endangered, NewCopy }
 
 pub data Planned { object: Endangered, copies: List<NewCopy> }
@@ -15,21 +15,21 @@ Planned is Bytes
 // Each plan's bytes come after their size, which takes this many.
 const size_bytes = 8
 
-pub unique type SortedPlans { queue: RepairQueue, scratch_folder: Path }
+pub unique type SortedPlans { sorter: RankSorter, scratch_folder: Path }
 
 pub fn SortedPlans.new(scratch_folder: Path, max_held_bytes: Size = 4 << 20) -> SortedPlans {
-  SortedPlans { queue: RepairQueue(scratch_folder, max_held_bytes), scratch_folder }
+  SortedPlans { sorter: RankSorter(scratch_folder, max_held_bytes), scratch_folder }
 }
 
 pub fn SortedPlans.add(edit self, planned: Planned) {
   encoded = bytes.encode(planned)
-  @queue.add(planned.object.rank, concat([u64(encoded.size).le_bytes(), encoded]))
+  @sorter.add(planned.object.rank, concat([u64(encoded.size).le_bytes(), encoded]))
 }
 
 // Passes each plan to `visit`, by rank, and within a rank in the order that they were added.
 pub fn SortedPlans.each(self, visit: fn(Planned) fails io.Error) {
   var unread = List<u8>()
-  @queue.write_to(piece => {
+  @sorter.write_to(piece => {
     // A piece can end in the middle of a plan.
     unread.extend(piece)
     var at = 0

@@ -6,9 +6,9 @@ type Level = Int where -1 <= it <= 1
 
 test "it's a stable sort, however often it spills" (levels: List<(Level, Level)>, max_held: u8) {
   io.make_folders("out")
-  var queue = RepairQueue("out", max_held)
+  var sorter = RankSorter("out", max_held)
   for at, (survives, spare) in levels {
-    queue.add(Rank { survives, at_best: 1, spare }, "line {at}\n")
+    sorter.add(Rank { survives, at_best: 1, spare }, "line {at}\n")
   }
 
   var expected = ""
@@ -21,7 +21,7 @@ test "it's a stable sort, however often it spills" (levels: List<(Level, Level)>
   }
 
   var written = List<u8>()
-  queue.write_to(bytes => written.extend(bytes))
+  sorter.write_to(bytes => written.extend(bytes))
   expect written.utf8() == expected
   expect io.list_names("out").is_empty()
 }

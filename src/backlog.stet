@@ -5,10 +5,8 @@
 import bytes
 import file_changes
 import io
+import ./frames { FrameReader, put_frame }
 import ./steps { Endangered }
-
-// Each object's bytes come after their size, which takes this many.
-const size_bytes = 8
 
 pub unique type Backlog {
   scratch: io.File,
@@ -22,9 +20,7 @@ pub fn Backlog.new(scratch_folder: Path, max_held_bytes: Size = 1 << 16) -> Back
 }
 
 pub fn Backlog.add(edit self, object: Endangered) {
-  encoded = bytes.encode(object)
-  @held.put_le64(u64(encoded.size))
-  @held.extend(encoded)
+  put_frame(edit @held, bytes.encode(object))
   @count += 1
   if @held.size > @max_held_bytes { @spill() }
 }
@@ -37,17 +33,11 @@ fn Backlog.spill(edit self) {
 // Passes each object to `visit`, in the order that they were added.
 pub fn Backlog.each(edit self, visit: fn(Endangered) fails io.Error) {
   @spill()
-  var reader = @scratch.reader()
-  for _ in 0..@count {
-    visit(read_object(edit reader) else fail @scratch.error(:changed))
-  }
-}
+  var reader = FrameReader(), visited = 0
+  @scratch.read_with(piece => reader.read(piece, encoded => {
+    visit(bytes.try_decode<Endangered>(encoded) else fail @scratch.error(:changed))
+    visited += 1
+  }))
 
-fn read_object(edit reader: io.Reader) -> Endangered? {
-  _ = reader.fill(size_bytes)
-  end = size_bytes + try Size.of(try reader.buffered().le64(0))
-  _ = reader.fill(end)
-  object = try bytes.try_decode<Endangered>(try reader.buffered().slice(size_bytes, end))
-  reader.skip(end)
-  object
+  if visited != @count { fail @scratch.error(:changed) }
 }

@@ -4,6 +4,7 @@
 // queue down. There may be too many to hold in memory, so they're sorted as the queue's lines are.
 import bytes { Bytes }
 import io
+import ./frames { FrameReader, put_frame }
 import ./rank_sorter { RankSorter }
 import ./steps { Endangered, NewCopy }
 
@@ -12,9 +13,6 @@ pub data Planned { object: Endangered, copies: List<NewCopy> }
 // These bytes only go in a scratch file, so no later run reads them.
 Planned is Bytes
 
-// Each plan's bytes come after their size, which takes this many.
-const size_bytes = 8
-
 pub unique type SortedPlans { sorter: RankSorter, scratch_folder: Path }
 
 pub fn SortedPlans.new(scratch_folder: Path, max_held_bytes: Size = 4 << 20) -> SortedPlans {
@@ -22,29 +20,17 @@ pub fn SortedPlans.new(scratch_folder: Path, max_held_bytes: Size = 4 << 20) -> 
 }
 
 pub fn SortedPlans.add(edit self, planned: Planned) {
-  encoded = bytes.encode(planned)
-  @sorter.add(planned.object.rank, concat([u64(encoded.size).le_bytes(), encoded]))
+  var framed = List<u8>()
+  put_frame(edit framed, bytes.encode(planned))
+  @sorter.add(planned.object.rank, framed)
 }
 
 // Passes each plan to `visit`, by rank, and within a rank in the order that they were added.
 pub fn SortedPlans.each(self, visit: fn(Planned) fails io.Error) {
-  var unread = List<u8>()
-  @sorter.write_to(piece => {
-    // A piece can end in the middle of a plan.
-    unread.extend(piece)
-    var at = 0
-    while whole_plan_at(at, unread) is some(encoded) {
-      visit(bytes.try_decode<Planned>(encoded) else fail io.error(@scratch_folder, :changed))
-      at += size_bytes + encoded.size
-    }
+  var reader = FrameReader()
+  @sorter.write_to(piece => reader.read(piece, encoded => {
+    visit(bytes.try_decode<Planned>(encoded) else fail io.error(@scratch_folder, :changed))
+  }))
 
-    unread.remove_range(0, at)
-  })
-
-  if not unread.is_empty() { fail io.error(@scratch_folder, :changed) }
-}
-
-fn whole_plan_at(at: Size, unread: [u8]) -> [u8]? {
-  start = at + size_bytes
-  unread.slice(start, start + try Size.of(try unread.le64(at)))
+  if reader.has_partial_record() { fail io.error(@scratch_folder, :changed) }
 }

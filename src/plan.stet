@@ -16,7 +16,7 @@ pub fn plan_repairs(
   target: Size,
   edit lines: RankSorter,
 ) -> PlanSummary {
-  // A line shows one of its object's steps, and goes under that object's rank.
+  // A line shows one of its object's steps.
   claim before report.plan_line(object, step, _) {
     last plan_steps(planned, given, _, _) returned steps
       and planned == object
@@ -24,18 +24,11 @@ pub fn plan_repairs(
       and steps.has(step)
   }
 
-  claim before RankSorter.add(_, rank, line) {
-    last report.plan_line(object, _, _) returned made and made == line and rank == object.rank
-  }
-
-  claim before report.plan_line(_, step, _) { nodes.get(step.to)?.listed is not none }
+  claim never uses RankSorter.add except [add_lines]
 
   var summary = PlanSummary()
   plan_each(edit backlog, nodes, target, (object, steps) => {
-    for step in steps {
-      lines.add(object.rank, report.plan_line(object, step, nodes))
-    }
-
+    add_lines(object, steps, nodes, edit lines)
     summary.add(object, steps, target)
   })
 
@@ -83,7 +76,7 @@ pub fn limit_plan(
     last PlanSummary.add(_, _, counted, _) returned _ and counted.has(step)
   }
 
-  // A line shows one of its object's steps that stay, and goes under that object's rank.
+  // A line shows one of its object's steps that stay.
   claim before report.plan_line(object, step, _) {
     last steps_that_stay(limited, _, given, _, _) returned steps
       and limited == object
@@ -91,11 +84,7 @@ pub fn limit_plan(
       and steps.has(step)
   }
 
-  claim before RankSorter.add(_, rank, line) {
-    last report.plan_line(object, _, _) returned made and made == line and rank == object.rank
-  }
-
-  claim before report.plan_line(_, step, _) { nodes.get(step.to)?.listed is not none }
+  claim never uses RankSorter.add except [add_lines]
 
   var summary = PlanSummary(), stayed = List<Size>.filled(nodes.size, 0), put_off: Size = 0
   plans.each(planned => {
@@ -107,13 +96,25 @@ pub fn limit_plan(
     steps = steps_that_stay(object, planned.copies, nodes, edit stayed, limit)
     summary.add(object, steps, target)
     put_off += planned.copies.size - steps.size
-    for step in steps {
-      lines.add(object.rank, report.plan_line(object, step, nodes))
-    }
+    add_lines(object, steps, nodes, edit lines)
   })
 
   summary.put_off = put_off
   summary
+}
+
+fn add_lines(object: Endangered, steps: [Step], nodes: [Node], edit lines: RankSorter) {
+  proved require every step in steps { nodes.get(step.to)?.listed is not none }
+
+  // A line's step writes to a listed node, and the line goes under its object's rank.
+  claim before report.plan_line(_, step, _) { nodes.get(step.to)?.listed is not none }
+  claim before RankSorter.add(_, rank, line) {
+    last report.plan_line(shown, _, _) returned made and made == line and rank == shown.rank
+  }
+
+  for step in steps {
+    lines.add(object.rank, report.plan_line(object, step, nodes))
+  }
 }
 
 // Passes each object and its steps to `visit`, in the catalog's order.

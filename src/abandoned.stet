@@ -29,8 +29,9 @@ pub spec fn was_seen_whole(entry: Entry, sightings: [Sighting]) -> Bool {
     >= entry.needed
 }
 
-// A copy that's only presumed to exist, or that readers can't find, can't justify a removal.
-fn can_rebuild(entry: Entry, sightings: [Sighting]) -> Bool {
+// This asks more than whether the object can be rebuilt, since a copy that's only presumed to
+// exist, or that readers can't find, can't justify a removal.
+fn has_enough_at_home(entry: Entry, sightings: [Sighting]) -> Bool {
   claim result == was_seen_whole(entry, sightings)
 
   var is_at_home = List.filled(entry.fragments.size, false)
@@ -39,8 +40,7 @@ fn can_rebuild(entry: Entry, sightings: [Sighting]) -> Bool {
       is_found == was_seen_at_home(entry, sightings[..at], index)
     }
 
-    if sighting.generation != entry.generation or sighting.index >= is_at_home.size { continue }
-    index = Int(sighting.index)
+    index = entry.fragment_of(sighting) else continue
     if entry.fragments[index].any(home => home.node == sighting.node) { is_at_home[index] = true }
   }
 
@@ -95,12 +95,13 @@ pub fn abandoned_copies(object: Object, timing: Timing) -> List<Sighting> {
     result.all_distinct(sighting => sighting.copy_id())
   }
 
-  unused = object.sightings.filter(sighting => sighting.generation != object.entry?.generation)
-  if unused.is_empty() { return [] }
-  if object.entry is some(entry) and not can_rebuild(entry, object.sightings) { return [] }
+  of_other_generations =
+    object.sightings.filter(sighting => sighting.generation != object.entry?.generation)
+  if of_other_generations.is_empty() { return [] }
+  if object.entry is some(entry) and not has_enough_at_home(entry, object.sightings) { return [] }
 
   unsettled = unsettled_generations(object.sightings, timing)
-  unused.filter(sighting => not unsettled.has(sighting.generation))
+  of_other_generations.filter(sighting => not unsettled.has(sighting.generation))
 }
 
 // A copy that the catalog doesn't name never gets another copy removed. If any such copies are left

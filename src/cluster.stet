@@ -28,6 +28,13 @@ pub data Sighting {
   listing_began: Moment,
 }
 
+// Returns which of the entry's fragments this is a copy of. It's none for a copy of another
+// generation, or of an index that the object doesn't have.
+pub fn Entry.fragment_of(self, sighting: Sighting) -> Size? {
+  if sighting.generation != @generation or sighting.index >= @fragments.size { return none }
+  Int(sighting.index)
+}
+
 // What tells one of an object's copies from another: its node, generation and index.
 pub type CopyId = (NodeId, u64, u64)
 

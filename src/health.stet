@@ -6,18 +6,18 @@ pub data Fragment {
   seen: List<NodeId>,                 // These listed it, and it's taken to be there still.
   possibly_moved: List<NodeId> = [],  // These listed it, but it may have been moved away since.
   too_new: List<NodeId> = [],         // It may have been placed here after the listing had passed.
-  unknown: List<NodeId> = [],         // There's no telling whether it's here, or still ought to be.
+  unverified: List<NodeId> = [],      // It's cataloged here, but no listing can settle that.
   missing: List<NodeId> = [],         // It ought to be here, and isn't.
 }
 
 pub fn Fragment.is_lost(self) -> Bool {
-  @seen.is_empty() and @too_new.is_empty() and @unknown.is_empty() and @possibly_moved.is_empty()
+  @seen.is_empty() and @too_new.is_empty() and @unverified.is_empty() and @possibly_moved.is_empty()
 }
 
-// The copies that are reported as unknown, in the order that they're reported.
-pub fn Fragment.all_unknown(self) -> List<NodeId> { @unknown + @possibly_moved }
+// Both kinds of unknown copy, in the order that they're reported.
+pub fn Fragment.unknown(self) -> List<NodeId> { @unverified + @possibly_moved }
 
-pub fn Fragment.unknown_count(self) -> Size { @unknown.size + @possibly_moved.size }
+pub fn Fragment.unknown_count(self) -> Size { @unverified.size + @possibly_moved.size }
 
 // A copy of a later generation was written since the dump began, or so shortly before that the dump
 // may have missed it.
@@ -105,13 +105,11 @@ fn holders(entry: Entry, sightings: [Sighting], skew: Duration) -> List<Holders>
 
   var by_index = List.filled(entry.fragments.size, Holders {})
   for sighting in sightings {
-    if sighting.generation == entry.generation and sighting.index < by_index.size {
-      index = Int(sighting.index)
-      if is_possibly_moved(sighting, entry.fragments[index], skew) {
-        by_index[index].possibly_moved.push_unique(sighting.node)
-      } else {
-        by_index[index].seen.push_unique(sighting.node)
-      }
+    index = entry.fragment_of(sighting) else continue
+    if is_possibly_moved(sighting, entry.fragments[index], skew) {
+      by_index[index].possibly_moved.push_unique(sighting.node)
+    } else {
+      by_index[index].seen.push_unique(sighting.node)
     }
   }
 
@@ -124,7 +122,7 @@ spec fn spares_silent_nodes(fragment: Fragment, homes: [Home], nodes: [Node]) ->
     if listed(nodes, home) is none {
       not fragment.is_lost()
         and not fragment.missing.has(home.node)
-        and fragment.unknown.has(home.node) != fragment.seen.has(home.node)
+        and fragment.unverified.has(home.node) != fragment.seen.has(home.node)
     }
   }
 }
@@ -145,8 +143,8 @@ pub spec fn is_too_new(home: Home, nodes: [Node], skew: Duration) -> Bool {
   listed(nodes, home) is some(began) and home.placed + skew >= began
 }
 
-// A cataloged copy that wasn't listed is unknown if its node is silent, or if the object may have
-// been overwritten. Otherwise it's too new or missing. No other copy is any of those.
+// A cataloged copy that wasn't listed is unverified if its node is silent, or if the object may
+// have been overwritten. Otherwise it's too new or missing. No other copy is any of those.
 spec fn explains_unlisted(
   fragment: Fragment,
   homes: [Home],
@@ -155,10 +153,10 @@ spec fn explains_unlisted(
   is_overwritten: Bool,
 ) -> Bool {
   unlisted = homes.filter(home => not fragment.seen.has(home.node))
-  unknown = unlisted.filter(home => is_overwritten or listed(nodes, home) is none)
+  unverified = unlisted.filter(home => is_overwritten or listed(nodes, home) is none)
   too_new = unlisted.filter(home => not is_overwritten and is_too_new(home, nodes, skew))
   missing = unlisted.filter(home => not is_overwritten and is_due(home, nodes, skew))
-  fragment.unknown == unknown.map(home => home.node)
+  fragment.unverified == unverified.map(home => home.node)
     and fragment.too_new == too_new.map(home => home.node)
     and fragment.missing == missing.map(home => home.node)
 }
@@ -187,7 +185,7 @@ spec fn presumes_only_late(
 // Nothing is missing or awaited if each home listed its copy, whoever else did.
 spec fn trusts_listed_homes(fragment: Fragment, homes: [Home]) -> Bool {
   if every home in homes { fragment.seen.has(home.node) } {
-    fragment.unknown.is_empty() and fragment.missing.is_empty()
+    fragment.unverified.is_empty() and fragment.missing.is_empty()
   }
 }
 
@@ -242,7 +240,7 @@ fn judge_fragment(
   claim trusts_listed_homes(result, homes)
   claim explains_unlisted(result, homes, nodes, skew, is_overwritten)
   claim every node: NodeId {
-    (result.too_new.has(node) or result.unknown.has(node))
+    (result.too_new.has(node) or result.unverified.has(node))
       == (not found.seen.has(node) and any home in homes {
         home.node == node and (is_overwritten or not is_due(home, nodes, skew))
       })
@@ -257,13 +255,13 @@ fn judge_fragment(
   var fragment = Fragment { seen: found.seen, possibly_moved: found.possibly_moved }
   for at, home in homes {
     invariant explains_unlisted(fragment, homes[..at], nodes, skew, is_overwritten)
-    invariant every node in fragment.unknown { not found.seen.has(node) }
+    invariant every node in fragment.unverified { not found.seen.has(node) }
     invariant every node in fragment.missing { nodes.get(node)?.listed is not none }
 
     if found.seen.has(home.node) { continue }
     match nodes[home.node].listed {
-      none => fragment.unknown.push(home.node)
-      some(_) if is_overwritten => fragment.unknown.push(home.node)
+      none => fragment.unverified.push(home.node)
+      some(_) if is_overwritten => fragment.unverified.push(home.node)
       some(began) if home.placed + skew >= began => fragment.too_new.push(home.node)
       some(_) => fragment.missing.push(home.node)
     }
@@ -323,7 +321,7 @@ pub fn judge_fragments(
     every node: NodeId {
       (fragment.seen.has(node)
           or fragment.too_new.has(node)
-          or fragment.unknown.has(node)
+          or fragment.unverified.has(node)
           or fragment.possibly_moved.has(node))
         == may_exist(entry, sightings, nodes, timing, index, node)
     }

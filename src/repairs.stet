@@ -77,9 +77,7 @@ spec fn possibly_left(
 // Says whether a node listed a fragment that has no home, so that a reader can't find it.
 fn has_unrecorded_copy(entry: Entry, sightings: [Sighting]) -> Bool {
   sightings.any(sighting => {
-    sighting.generation == entry.generation
-      and sighting.index < entry.fragments.size
-      and entry.fragments[Int(sighting.index)].is_empty()
+    entry.fragment_of(sighting) is some(index) and entry.fragments[index].is_empty()
   })
 }
 
@@ -160,7 +158,7 @@ pub fn assess(entry: Entry, sightings: [Sighting], nodes: [Node], timing: Timing
 
   prove if is_intact(entry, sightings, nodes, timing) {
     every fragment in fragments {
-      not fragment.is_lost() and fragment.unknown.is_empty() and fragment.missing.is_empty()
+      not fragment.is_lost() and fragment.unverified.is_empty() and fragment.missing.is_empty()
     }
   }
 
@@ -198,7 +196,7 @@ pub fn assess(entry: Entry, sightings: [Sighting], nodes: [Node], timing: Timing
     worst
   } else {
     possible = fragments.map(fragment => {
-      racks_of(fragment.seen + fragment.too_new + fragment.all_unknown(), nodes)
+      racks_of(fragment.seen + fragment.too_new + fragment.unknown(), nodes)
     })
 
     prove possible.count(racks => not racks.is_empty())
@@ -242,6 +240,6 @@ pub fn Assessment.needs_repair(self, target: Size) -> Bool {
   claim if @rank.survives < target or @has_unrecorded_copy { result }
 
   @rank.survives < target or @has_unrecorded_copy or @fragments.any(fragment => {
-    fragment.is_lost() or not fragment.unknown.is_empty() or not fragment.missing.is_empty()
+    fragment.is_lost() or not fragment.unverified.is_empty() or not fragment.missing.is_empty()
   })
 }

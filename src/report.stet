@@ -27,7 +27,7 @@ pub fn repair_line(name: [u8], entry: Entry, assessment: Assessment, nodes: [Nod
   rank = assessment.rank
   details = [
     list(lost),
-    copies(fragments, nodes, fragment => fragment.all_unknown()),
+    copies(fragments, nodes, fragment => fragment.unknown()),
     copies(fragments, nodes, fragment => fragment.missing),
     copies(fragments, nodes, fragment => fragment.too_new),
     list(notes),

@@ -29,7 +29,7 @@ pub fn Endangered.new(name: [u8], entry: Entry, assessment: Assessment) -> Endan
     rank: assessment.rank,
     may_be_overwritten: assessment.may_be_overwritten,
     fragments: assessment.fragments.map(fragment => {
-      Copies { counted: fragment.seen + fragment.too_new, unknown: fragment.all_unknown() }
+      Copies { counted: fragment.seen + fragment.too_new, unknown: fragment.unknown() }
     }),
   }
 }

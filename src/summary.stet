@@ -16,7 +16,7 @@ pub type Summary {
   unknown: Size = 0,
   too_new: Size = 0,
   abandoned: Size = 0,
-  held_back: Size = 0,
+  held_back: Size = 0,  // The unused copies that aren't abandoned.
   // The copies that were listed, and those abandoned as uncataloged. These two aren't printed.
   pub readonly listed: Size = 0,
   pub readonly uncataloged: Size = 0,
@@ -43,10 +43,8 @@ pub fn Summary.add_assessment(edit self, assessment: Assessment, is_queued: Bool
 }
 
 pub fn Summary.add_abandoned(edit self, object: Object, abandoned: Size) {
-  unused = object.sightings.count(sighting => {
-    entry = object.entry else return true
-    sighting.generation != entry.generation or sighting.index >= entry.fragments.size
-  })
+  // A copy is unused if it isn't of any fragment that the catalog has.
+  unused = object.sightings.count(sighting => object.entry?.fragment_of(sighting) is none)
 
   @abandoned += abandoned
   @held_back += unused - abandoned

@@ -3,6 +3,8 @@ import ./cluster { Entry, Node, NodeId, Sighting, Timing }
 import ./health { Fragment }
 import ./survival { Outage, Racks, Survival, fragments_left, is_destroyed, survival }
 
+part proofs/repairs
+
 // An object's place in the queue. The fields are compared in order, and the lowest comes first.
 pub data Rank {
   survives: Int,  // The rack failures that it would survive if no unknown copy exists.
@@ -150,69 +152,21 @@ pub fn assess(entry: Entry, sightings: [Sighting], nodes: [Node], timing: Timing
   }
 
   fragments = health.judge_fragments(entry, sightings, nodes, timing)
-  prove if is_intact(entry, sightings, nodes, timing) {
-    every index, homes in entry.fragments {
-      fragments[index].seen.has(homes[0].node) or fragments[index].too_new.has(homes[0].node)
-    }
-  }
-
-  prove if is_intact(entry, sightings, nodes, timing) {
-    every fragment in fragments {
-      not fragment.is_lost() and fragment.unverified.is_empty() and fragment.missing.is_empty()
-    }
-  }
+  proof intact_objects_lack_nothing(fragments, entry, sightings, nodes, timing)
+  proof unknown_copies_only_add(fragments, entry, sightings, nodes, timing)
 
   available = fragments.map(fragment => racks_of(fragment.seen + fragment.too_new, nodes))
-  prove every outage: Outage {
-    fragments_left(available, outage) == surely_left(entry, sightings, nodes, timing, outage)
-  } by {
-    prove every index, racks in available {
-      not is_destroyed(racks, outage) == any id, node in nodes {
-        health.is_counted(entry, sightings, nodes, timing, index, id)
-          and not outage.racks.has(node.rack)
-      }
-    }
-  }
-
-  prove every outage: Outage {
-    surely_left(entry, sightings, nodes, timing, outage)
-      <= possibly_left(entry, sightings, nodes, timing, outage)
-  }
+  proof racks_match_copies(available, fragments, entry, sightings, nodes, timing, at_best: false)
 
   worst = survival(available, entry.needed)
   best = if fragments.all(fragment => fragment.unknown_count() == 0) {
-    prove every index in 0..fragments.size {
-      every id in 0..nodes.size {
-        health.is_counted(entry, sightings, nodes, timing, index, id)
-          == health.may_exist(entry, sightings, nodes, timing, index, id)
-      }
-    }
-
-    prove every outage: Outage {
-      surely_left(entry, sightings, nodes, timing, outage)
-        == possibly_left(entry, sightings, nodes, timing, outage)
-    }
-
     worst
   } else {
     possible = fragments.map(fragment => {
       racks_of(fragment.seen + fragment.too_new + fragment.unknown(), nodes)
     })
 
-    prove possible.count(racks => not racks.is_empty())
-      == fragments.count(fragment => not fragment.is_lost())
-
-    prove every outage: Outage {
-      fragments_left(possible, outage) == possibly_left(entry, sightings, nodes, timing, outage)
-    } by {
-      prove every index, racks in possible {
-        not is_destroyed(racks, outage) == any id, node in nodes {
-          health.may_exist(entry, sightings, nodes, timing, index, id)
-            and not outage.racks.has(node.rack)
-        }
-      }
-    }
-
+    proof racks_match_copies(possible, fragments, entry, sightings, nodes, timing, at_best: true)
     survival(possible, entry.needed)
   }
 

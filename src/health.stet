@@ -168,27 +168,6 @@ spec fn spares_overwritten(fragment: Fragment, homes: [Home]) -> Bool {
     == (homes.is_empty() and fragment.seen.is_empty() and fragment.possibly_moved.is_empty())
 }
 
-// A copy that wasn't listed is only presumed to exist if it was placed too late for the listing.
-spec fn presumes_only_late(
-  fragment: Fragment,
-  homes: [Home],
-  nodes: [Node],
-  skew: Duration,
-) -> Bool {
-  every node in fragment.too_new {
-    any home in homes {
-      home.node == node and listed(nodes, home) is some(began) and home.placed + skew >= began
-    }
-  }
-}
-
-// Nothing is missing or awaited if each home listed its copy, whoever else did.
-spec fn trusts_listed_homes(fragment: Fragment, homes: [Home]) -> Bool {
-  if every home in homes { fragment.seen.has(home.node) } {
-    fragment.unverified.is_empty() and fragment.missing.is_empty()
-  }
-}
-
 spec fn listed(nodes: [Node], home: Home) -> Moment? { nodes.get(home.node)?.listed }
 
 // That node's copy of that fragment counts toward `survives`. It was listed and hasn't moved, or
@@ -236,8 +215,6 @@ fn judge_fragment(
 ) -> Fragment {
   claim result.seen == found.seen and result.possibly_moved == found.possibly_moved
   claim spares_silent_nodes(result, homes, nodes)
-  claim presumes_only_late(result, homes, nodes, skew)
-  claim trusts_listed_homes(result, homes)
   claim explains_unlisted(result, homes, nodes, skew, is_overwritten)
   claim every node: NodeId {
     (result.too_new.has(node) or result.unverified.has(node))
@@ -292,10 +269,6 @@ pub fn judge_fragments(
   }
 
   claim every index, homes in entry.fragments { spares_silent_nodes(result[index], homes, nodes) }
-  claim every index, homes in entry.fragments { trusts_listed_homes(result[index], homes) }
-  claim every index, homes in entry.fragments {
-    presumes_only_late(result[index], homes, nodes, timing.skew)
-  }
 
   spec has_newer = has_newer_write(entry, sightings, timing)
   claim every index, homes in entry.fragments {

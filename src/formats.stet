@@ -1,64 +1,8 @@
-// The lines of the input files, whose fields are separated by tabs. README.md describes them.
+// The lines of the catalog and the listings, which README.md describes.
 import time
-import ./cluster { Entry, Home, Node, NodeId, Sighting }
-
-pub data Malformed { message: Text }
-
-fn malformed(message: Str) -> Malformed { Malformed { message } }
-
-pub fn quoted(field: [u8]) -> Text { "\"{field.utf8_lossy()}\"" }
-
-// The nodes of the cluster, and the numbers that stand for their names and their racks' names.
-pub type Roster {
-  pub nodes: List<Node> = [],
-  node_ids: Map<List<u8>, NodeId> = Map(),
-  rack_ids: Map<List<u8>, Size> = Map(),
-}
-  // Racks can only differ by something that a reader of the nodes file can see.
-  claim every rack, _ in @rack_ids { is_plain_to_see(rack) }
-
-// It's printable ASCII, with no space at either end.
-spec fn is_plain_to_see(name: [u8]) -> Bool {
-  name.size > 0
-    and name[0] != 0x20
-    and name[name.size - 1] != 0x20
-    and every byte in name { 0x20 <= byte <= 0x7e }
-}
-
-pub fn Roster.new() -> Roster { Roster {} }
-
-pub fn Roster.find(self, name: [u8]) -> NodeId? { @node_ids.get(name) }
-
-// A node's name is part of a file name, and of lists that commas and @ divide.
-const name_bytes = ascii_set_where(c => {
-  c is 'a'..='z' | 'A'..='Z' | '0'..='9' | '.' | '_' | ':' | '-'
-})
-
-// Adds a line of the nodes file.
-pub fn Roster.add(edit self, line: [u8]) {
-  [name, rack] = line.split('\t').list()
-    else fail malformed("expected NODE and RACK, with a tab between and none in the rack's name")
-
-  if name.is_empty() or name == "-" or not name.all(byte => name_bytes.has(byte)) {
-    fail malformed("{quoted(name)} isn't a node's name, which has letters, digits and . _ : -")
-  }
-
-  // A stray space would make one rack look like two, and its objects look safer than they are.
-  if rack.is_empty() or rack.trim() != rack {
-    fail malformed("the rack {quoted(rack)} is blank, or has a space at one end")
-  }
-
-  if rack.first_where(byte => byte is not ' '..='~') is some(byte) {
-    code = Int(byte).hex(2).upper_ascii()
-    fail malformed("the rack {quoted(rack)} has the byte {code}, which isn't printable ASCII")
-  }
-
-  if @node_ids.has(name) { fail malformed("the node {quoted(name)} appears twice") }
-
-  rack_count = @rack_ids.size
-  @node_ids[name] = @nodes.size
-  @nodes.push(Node { name: name.utf8_lossy(), rack: @rack_ids.get_or_insert(rack, rack_count) })
-}
+import ./cluster { Entry, Home, NodeId, Sighting }
+import ./lines { malformed, quoted }
+import ./roster { Roster }
 
 fn parse_time(field: [u8]) -> Moment {
   time.parse(field) else fail malformed("{quoted(field)} isn't a time like 2027-01-07T09:30:00Z")

@@ -6,10 +6,10 @@ import system
 import ./backlog { Backlog }
 import ./cluster { Entry, Margin, Timing }
 import ./formats
+import ./lines { BadInput }
 import ./merge { Merge }
 import ./plan { limit_plan, plan_repairs, sort_plans }
 import ./reconcile { Percent, reconcile }
-import ./records { BadInput }
 import ./rank_sorter { RankSorter }
 import ./repairs { Assessment }
 import ./report

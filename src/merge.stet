@@ -1,14 +1,13 @@
 // Reads the catalog and the listings in step, and gathers what they say of one object at a time.
 import io
-import streams
-import system
 import ./cluster { Entry, Margin, Node, NodeId, Object, Sighting }
-import ./formats { Malformed, Roster }
-import ./records { BadInput, Record, RecordFile, bad_line, next_line }
+import ./formats
+import ./lines { BadInput, quoted }
+import ./records { Record, RecordFile }
 import ./repeats { has_copy, without_repeats }
+import ./roster { Roster, read_roster }
 
 const listing_suffix = ".list"
-const byte_order_mark = "\u{feff}"
 
 pub type Answer =
   | complete
@@ -130,33 +129,6 @@ spec fn was_listed(sighting: Sighting, name: [u8], cursors: [Cursor]) -> Bool {
       record.name == name and is_read_from(sighting, record, cursor.node, cursor.began)
     }
   }
-}
-
-fn read_roster(path: Path) -> Roster {
-  claim if succeeds {
-    every node in result.nodes { node.listed is none }
-  }
-
-  var reader = io.reader(path), lines = streams.LineReader.new(system.no_limit)
-  var roster = Roster.new()
-  while next_line(edit lines, edit reader) {
-    // A cut inside a rack's name would invent a rack.
-    if not lines.line_with_ending().ends_with("\n") {
-      fail bad_line(
-        reader.name,
-        lines.number,
-        "the last line has no newline, so it may be cut short",
-      )
-    }
-
-    var line = lines.line()
-    if lines.number == 1 { line = line.strip_prefix(byte_order_mark) else line }
-    if not line.is_empty() {
-      roster.add(line) catch Malformed(e) { fail bad_line(reader.name, lines.number, e.message) }
-    }
-  }
-
-  roster
 }
 
 // A listing that nobody reads could have the only copies of something.
@@ -446,7 +418,7 @@ fn Merge.take_entry(edit self, name: [u8]) -> Entry {
 
   @advance_catalog()
   if @catalog.is_at_record() and @catalog.name == name {
-    fail @catalog.error("the object {formats.quoted(name)} appears twice")
+    fail @catalog.error("the object {quoted(name)} appears twice")
   }
 
   entry

@@ -2,8 +2,8 @@
 import io
 import ./abandoned
 import ./cluster { Entry, Node, Object, Timing }
+import ./lines { BadInput }
 import ./merge { Merge }
-import ./records { BadInput }
 import ./rank_sorter { Ranked, RankSorter }
 import ./repairs { Assessment }
 import ./report

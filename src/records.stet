@@ -4,18 +4,7 @@ import io
 import streams
 import system
 import ./formats
-
-// Input that can't be trusted. The message says where it is.
-pub data BadInput { message: Text }
-
-pub fn bad_line(file: Str, line_number: Int, message: Str) -> BadInput {
-  BadInput { message: "{file}:{line_number}: {message}" }
-}
-
-// Returns false at the end of the file.
-pub fn next_line(edit lines: streams.LineReader, edit reader: io.Reader) -> Bool {
-  lines.next(() => reader.next()) catch streams.LineTooLong(_) { panic("lines have no limit") }
-}
+import ./lines { BadInput, bad_line, next_line, quoted }
 
 pub type Position = at_record | finished | cut_short
 
@@ -102,7 +91,7 @@ pub fn RecordFile.advance(edit self) {
 
   name = formats.object_name(@lines.line())
   if name < @name[..] {
-    fail @error("{formats.quoted(name)} should be sorted before {formats.quoted(@name)}")
+    fail @error("{quoted(name)} should be sorted before {quoted(@name)}")
   }
 
   @name.clear()

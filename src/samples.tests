@@ -1,5 +1,6 @@
 // Small values for the tests of the rules. Times are minutes, and the dump begins at minute 100.
 import ./cluster { Entry, Home, Node, NodeId, Sighting, Timing }
+import ./roster { Roster }
 
 pub fn minute(count: Int) -> Moment { Moment.epoch() + count * 1m }
 
@@ -25,4 +26,10 @@ pub fn sighted(node: NodeId, index: u64, generation: u64 = 2, written: Int = 0) 
 // A fully listed node in each of these racks.
 pub fn nodes_in(racks: [Size]) -> List<Node> {
   List.filled_by(racks.size, id => Node { name: "n{id}", rack: racks[id], listed: minute(110) })
+}
+
+pub fn sample_roster() -> Roster {
+  var roster = Roster.new()
+  for line in ["a\track 1", "b\track 2", "c\track 1"] { roster.add(line) }
+  roster
 }

@@ -3,18 +3,10 @@ import io
 import ./cluster { Entry, Margin, Node, NodeId, Object, Sighting }
 import ./formats
 import ./lines { BadInput, quoted }
+import ./listings { Answer, listing_path, refuse_unknown_listings, refuse_unsupported_dump }
 import ./records { Record, RecordFile }
 import ./repeats { has_copy, without_repeats }
 import ./roster { Roster, read_roster }
-
-const listing_suffix = ".list"
-
-pub type Answer =
-  | complete
-  | stopped_early
-  | header_only  // Its listing stops before the first record.
-  | set_aside    // Its listing began outside the window.
-  | silent       // It has no listing, or not even a whole header.
 
 // The listing of a node that answered.
 unique type Cursor { node: NodeId, began: Moment, file: RecordFile }
@@ -131,15 +123,6 @@ spec fn was_listed(sighting: Sighting, name: [u8], cursors: [Cursor]) -> Bool {
   }
 }
 
-// A listing that nobody reads could have the only copies of something.
-fn refuse_unknown_listings(folder: Path, roster: Roster) {
-  for name in io.list_names(folder) {
-    if name.strip_suffix(listing_suffix) is some(node) and roster.find(node) is none {
-      fail BadInput { message: "{name} is a listing of a node that isn't in the nodes file" }
-    }
-  }
-}
-
 pub fn Merge.open(catalog_path: Path, nodes_path: Path, listings: Path, window: Margin) -> Merge {
   claim if succeeds { result.is_in_step() and result.window == window }
 
@@ -174,24 +157,14 @@ pub fn Merge.open(catalog_path: Path, nodes_path: Path, listings: Path, window: 
   merge.advance_catalog()
   for node in 0..merge.roster.nodes.size {
     invariant merge.dump_began == dump_began
-    invariant (every answer in merge.answers { answer is :set_aside | :silent })
+    invariant (every answer in merge.answers { not answer.supports_dump() })
       or any formats.parse_listing_header(_, _) returned began { merge.is_in_window(began) }
 
     answer = merge.open_listing(node, listings)
     merge.answers.push(answer)
   }
 
-  if merge.answers.all(answer => answer is :silent) {
-    fail BadInput { message: "the --listings folder has no NODE.list with a whole header" }
-  }
-
-  // If every listing disagrees with the dump, it's likelier that the dump's time is wrong.
-  if merge.answers.all(answer => answer is :set_aside | :silent) {
-    fail BadInput {
-      message: "no listing began within --window of the dump, which began at {dump_began}",
-    }
-  }
-
+  refuse_unsupported_dump(merge.answers, dump_began)
   merge
 }
 
@@ -233,8 +206,7 @@ fn Merge.open_listing(edit self, node: NodeId, folder: Path) -> Answer {
   claim if succeeds and result != :complete { identical(self, old self) }
 
   name = @roster.nodes[node].name
-  file_name = name + listing_suffix
-  var file = RecordFile.open("{folder}/{file_name}") catch io.Error { reason: :missing, .. } {
+  var file = RecordFile.open(listing_path(folder, name)) catch io.Error { reason: :missing, .. } {
     return :silent
   }
 

@@ -1,7 +1,7 @@
 // The totals that are printed when a run ends.
 import time
 import ./cluster { Node, Object }
-import ./merge { Answer }
+import ./listings { Answer }
 import ./repairs { Assessment }
 import ./steps { Endangered, Step }
 

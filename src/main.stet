@@ -1,6 +1,6 @@
 // reconcile --catalog FILE --nodes FILE --listings FOLDER --out FOLDER
 import cli
-import file_changes { Writer }
+import file_changes { Writer, save_by_writer }
 import io
 import system
 import ./backlog { Backlog }
@@ -9,8 +9,8 @@ import ./formats
 import ./lines { BadInput }
 import ./merge { Merge }
 import ./plan { limit_plan, plan_repairs, sort_plans }
-import ./reconcile { Percent, reconcile }
 import ./rank_sorter { RankSorter }
+import ./reconcile { Percent, reconcile }
 import ./repairs { Assessment }
 import ./report
 import ./steps { Endangered, StepLimit }
@@ -40,13 +40,14 @@ Options is cli.Cli {
   max_uncataloged as "--max-uncataloged PERCENT"
 }
 
+data ReportPaths { repairs: Path, abandoned: Path, plan: Path }
+
 type OutputIsInput {}
 
 // A report is only written by a save, which leaves the old file unless all of the new one is there.
 claim never uses files except [
   files.read,
-  io.save_with,
-  file_changes.save_by_writer,
+  save_by_writer,
   Writer.add,
   Writer.sync,
   io.make_folders,
@@ -60,7 +61,7 @@ claim never uses files except [
   io.remove,
 ]
 
-claim never uses io.remove except [report_without_plan]
+claim never uses io.remove except [save_report]
 
 fn run(options: Options) {
   // The rules get the dump's own time, and the user's margins, target and share.
@@ -87,11 +88,14 @@ fn run(options: Options) {
   }
 
   out = options.out.path()
-  repairs_path: Path = "{out}/repairs.tsv"
-  abandoned_path: Path = "{out}/abandoned.tsv"
-  plan_path: Path = "{out}/plan.tsv"
+  paths = ReportPaths {
+    repairs: "{out}/repairs.tsv",
+    abandoned: "{out}/abandoned.tsv",
+    plan: "{out}/plan.tsv",
+  }
+
   for input in [options.catalog.path(), options.nodes.path()] {
-    for output in [repairs_path, abandoned_path, plan_path] {
+    for output in [paths.repairs, paths.abandoned, paths.plan] {
       if io.is_same_file(input, output) { fail OutputIsInput {} }
     }
   }
@@ -108,80 +112,76 @@ fn run(options: Options) {
   _lock = io.lock("{out}/")
   _ = file_changes.remove_temps(out)
 
-  // No file is replaced until all of the input has been read, and they're all on the disk. The
-  // inner saves end first, so a new queue never stands beside an old plan or abandoned list.
-  var totals = ""
-  file_changes.save_by_writer(repairs_path, repairs_file => {
-    totals = if options.plan {
-      report_with_plan(options, edit merge, edit repairs_file, abandoned_path, plan_path)
+  summary = save_report(options, edit merge, paths)
+  io.with_stdout(write => write(summary))
+}
+
+// Replaces the last report, and returns the summary.
+//
+// A save replaces its file as it ends, and all of the writing is done in the innermost one. So
+// nothing changes until every file is on the disk, and then they change in the order numbered here.
+// The queue is last, so that a new one never stands beside an old plan or abandoned list.
+fn save_report(options: Options, edit merge: Merge, paths: ReportPaths) -> Text {
+  proved require merge.is_in_step()
+
+  // With --plan, no file is replaced until the plan has been written too.
+  claim before Disk.publish {
+    if options.plan { write_plan returned _ }
+  }
+
+  claim if succeeds and options.plan { write_plan returned _ }
+
+  // Without it, the old plan goes, unless the run is refused or has no room for the other files.
+  claim before io.remove(_, _) {
+    not options.plan and write_repairs_and_abandoned returned _ and save_by_writer returned _
+  }
+
+  claim if succeeds and not options.plan { io.remove returned _ }
+
+  var summary = ""
+  save_by_writer(paths.repairs, repairs_file => {
+    if options.plan {
+      var backlog = Backlog(options.out.path())
+      save_by_writer(paths.plan, plan_file => {
+        save_by_writer(paths.abandoned, abandoned_file => {
+          invariant merge.is_in_step()
+
+          summary = write_repairs_and_abandoned(
+            options,
+            edit merge,
+            edit repairs_file,
+            edit abandoned_file,
+            (name, entry, assessment) => backlog.add(Endangered(name, entry, assessment)),
+          )
+          summary += write_plan(options, merge, edit backlog, edit plan_file)
+        })  // 1. abandoned.tsv is replaced.
+      })  // 2. plan.tsv is replaced.
     } else {
-      report_without_plan(options, edit merge, edit repairs_file, abandoned_path, plan_path)
+      save_by_writer(paths.abandoned, abandoned_file => {
+        invariant merge.is_in_step()
+
+        summary = write_repairs_and_abandoned(
+          options,
+          edit merge,
+          edit repairs_file,
+          edit abandoned_file,
+          (_, _, _) => {},
+        )
+      })  // 1. abandoned.tsv is replaced.
+
+      io.remove(paths.plan)  // 2. plan.tsv is removed.
     }
-  })
+  })  // 3. repairs.tsv is replaced.
 
-  io.with_stdout(write => write(totals))
+  summary
 }
 
-// Writes the queue, and saves the abandoned list and then the plan. Returns the summary.
-fn report_with_plan(
+// Reads all of the input, and returns the summary's lines, apart from those about the plan.
+fn write_repairs_and_abandoned(
   options: Options,
   edit merge: Merge,
   edit repairs_file: Writer,
-  abandoned_path: Path,
-  plan_path: Path,
-) -> Text {
-  proved require merge.is_in_step()
-
-  // No file is replaced until the plan has been written too.
-  claim before Disk.publish { write_plan returned _ }
-  claim if succeeds { write_plan returned _ }
-
-  var backlog = Backlog(options.out.path()), totals = ""
-  file_changes.save_by_writer(plan_path, plan_file => {
-    io.save_with(abandoned_path, write => {
-      totals = write_report(
-        options,
-        edit merge,
-        edit repairs_file,
-        write,
-        (name, entry, assessment) => backlog.add(Endangered(name, entry, assessment)),
-      )
-      totals += write_plan(options, merge, edit backlog, edit plan_file)
-    })
-  })
-
-  totals
-}
-
-// Writes the queue, saves the abandoned list and then removes any old plan. Returns the summary.
-fn report_without_plan(
-  options: Options,
-  edit merge: Merge,
-  edit repairs_file: Writer,
-  abandoned_path: Path,
-  plan_path: Path,
-) -> Text {
-  proved require merge.is_in_step()
-
-  // A run that's refused, or has no room for the other two files, leaves the plan.
-  claim before io.remove(_, _) { write_report returned _ and io.save_with returned _ }
-  claim if succeeds { io.remove returned _ }
-
-  var totals = ""
-  io.save_with(abandoned_path, write => {
-    totals = write_report(options, edit merge, edit repairs_file, write, (_, _, _) => {})
-  })
-
-  io.remove(plan_path)
-  totals
-}
-
-// Reads all of the input, and writes the queue and the abandoned list. Returns the summary.
-fn write_report(
-  options: Options,
-  edit merge: Merge,
-  edit repairs_file: Writer,
-  write_abandoned: fn([u8]) fails io.Error,
+  edit abandoned_file: Writer,
   on_queued: fn([u8], Entry, Assessment) fails io.Error,
 ) -> Text {
   proved require merge.is_in_step()
@@ -194,21 +194,21 @@ fn write_report(
 
   timing = Timing { dump_began: merge.dump_began, grace: options.grace, skew: options.skew }
   var queue = RankSorter(options.out.path())
-  write_abandoned(report.abandoned_header)
+  abandoned_file.add(report.abandoned_header)
   summary = reconcile(
     edit merge,
     timing,
     options.target,
     options.max_uncataloged,
     edit queue,
-    write_abandoned,
+    line => abandoned_file.add(line),
     on_queued,
   )
   write_sorted(report.repairs_header, queue, edit repairs_file)
   summary.text(merge.nodes(), merge.answers)
 }
 
-// Returns the summary's last lines.
+// Returns the summary's lines about the plan.
 fn write_plan(options: Options, merge: Merge, edit backlog: Backlog, edit file: Writer) -> Text {
   proved require merge.is_in_step() and merge.is_finished()
 

@@ -152,7 +152,7 @@ pub fn assess(entry: Entry, sightings: [Sighting], nodes: [Node], timing: Timing
   }
 
   fragments = health.judge_fragments(entry, sightings, nodes, timing)
-  proof intact_objects_lack_nothing(fragments, entry, sightings, nodes, timing)
+  proof fragments_show_damage(fragments, entry, sightings, nodes, timing)
   proof unknown_copies_only_add(fragments, entry, sightings, nodes, timing)
 
   available = fragments.map(fragment => racks_of(fragment.seen + fragment.too_new, nodes))

@@ -266,6 +266,7 @@ pub fn plan_steps(object: Endangered, nodes: [Node], steps_to: [Size], target: S
 
   spec rebuilds = draft.steps
   for index in only_unknown {
+    // Later steps may be dropped, but never the rebuilds of lost fragments.
     invariant draft.keeps(rebuilds)
 
     if draft.survives < target { draft.add_step(object, index, nodes, steps_to) }

@@ -1,7 +1,8 @@
 // Why `assess`, in repairs.stet, ranks an object as the catalog and the listings say.
 part of repairs
 
-proof fn intact_objects_lack_nothing(
+// An object that lacks a copy has a fragment that says so, and an intact one has none.
+proof fn fragments_show_damage(
   fragments: [Fragment],
   entry: Entry,
   sightings: [Sighting],
@@ -9,6 +10,12 @@ proof fn intact_objects_lack_nothing(
   timing: Timing,
 ) {
   require fragments == health.judge_fragments(entry, sightings, nodes, timing)
+  claim if lacks_copy(entry, sightings, nodes, timing.skew) {
+    any fragment in fragments {
+      not fragment.unverified.is_empty() or not fragment.missing.is_empty()
+    }
+  }
+
   claim if is_intact(entry, sightings, nodes, timing) {
     every fragment in fragments {
       not fragment.is_lost() and fragment.unverified.is_empty() and fragment.missing.is_empty()
@@ -88,8 +95,6 @@ proof fn racks_match_copies(
       } else {
         surely_left(entry, sightings, nodes, timing, outage)
       }
-  } by {
-    cases at_best
   }
 
   claim if at_best {

@@ -51,12 +51,12 @@ a2    deleted.tmp  1           0      2027-01-02T08:00:00.000Z  uncataloged
 ```
 
 repairs.tsv is the queue, and the object that `survives` the fewest rack failures comes first.
-- thesis.pdf is beyond repair, which -1 stands for. It has lost fragments 1 and 2, which b1 and c1
-  should have had.
+- thesis.pdf is beyond repair: -1 means that it can't be rebuilt, even `at_best`. It has lost
+  fragments 1 and 2, which b1 and c1 should have had.
 - crowded.zip is whole, but two of its fragments are in one rack, so one failure could destroy it.
 - cat.jpg has fragment 2 on d1, which is silent. It only survives a failure if that copy is there.
 
-The other two objects are healthy. One of fresh.log's copies wasn't listed, but it's too new to be.
+The other two objects are healthy. One of fresh.log's copies was too new for a2's listing to show.
 
 abandoned.tsv has a copy from an old generation of budget.xls, and one of deleted.tmp, which isn't in
 the catalog. Two other unused copies aren't safe to remove. upload.mp4 was written after the dump
